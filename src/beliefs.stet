@@ -1,0 +1,24 @@
+// Everything that Lyle believes, or can be brought to believe. The player types a case's name.
+
+// `worth` is how much he cherishes the belief before anyone has talked to him about it.
+pub table Belief | worth: Int | statement: Str {
+  dance          | 99         | "Dot was a vision the night we met."
+  fit            | 90         | "It will fit somehow."
+  float          | 87         | "She is going to float."
+  craft          | 84         | "She is the best work I ever did."
+  bass           | 77         | "My bass was bigger than Ray's."
+  wall           | 74         | "Dad's wall stays up."
+  dot            | 72         | "Dot is never wrong."
+  whole          | 61         | "A boat should be in one piece."
+  house          | 43         | "A house stays where you put it."
+  moose          | 39         | "There was a moose at the Dairy Queen."
+  height         | 38         | "I am five foot eleven."
+  dry            | 36         | "Water belongs outdoors."
+  oak            | 33         | "Oak does not squash."
+  sums           | 24         | "Arithmetic works."
+  eyes           | 18         | "I can trust my own eyes."
+  neighbor       | 12         | "My neighbor talks sense."
+  tape           | 7          | "Tape measures tell the truth."
+  inches         | 69         | "The boat is 88 inches and the door is 32."
+  wider          | 68         | "The boat is wider than the door."
+}
