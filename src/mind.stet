@@ -1,0 +1,146 @@
+// Lyle's mind: what he believes, how dearly, and what he does about a contradiction.
+import ./beliefs { Belief }
+import ./support { Reason, backs, backs_all, is_backed, is_grounded }
+
+// Beliefs that can't all be true.
+pub type Clash = List<Belief> where it.size > 0
+
+// One belief given up. `weighed` is all that was involved, `fallen` had no other support, and
+// `spared` lost a reason but had another.
+pub data Revision {
+  weighed: List<Belief>,
+  dropped: Belief,
+  fallen: List<Belief>,
+  spared: List<Belief>,
+}
+
+pub type Mind {
+  pub readonly standing: List<Reason> = [],
+  // Every reason that he has ever accepted, whether or not it still stands.
+  pub readonly heard: List<Reason> = [],
+  pub readonly clashes: List<Clash> = [],
+  // How far conversation has moved each belief from its first worth.
+  shifts: Map<Belief, Int> = Map(),
+}
+  claim is_consistent(@standing, @clashes)
+  claim is_grounded(@standing)
+  claim every reason in @standing { @heard.has(reason) }
+  claim every method {
+    // He forgets no contradiction and no reason.
+    (old @clashes).is_prefix_of(@clashes) and (old @heard).is_prefix_of(@heard)
+  }
+  claim every method {
+    // What he didn't believe, he believes only for a reason that he hadn't heard.
+    every reason in @standing { (old @standing).has(reason) or not (old @heard).has(reason) }
+  }
+
+spec fn is_consistent(standing: [Reason], clashes: [Clash]) -> Bool {
+  every clash in clashes {
+    any belief in clash { not is_backed(standing, belief) }
+  }
+}
+
+pub fn Mind.holds(self, belief: Belief) -> Bool { backs(@standing, belief) }
+
+pub fn Mind.holds_all(self, beliefs: [Belief]) -> Bool { backs_all(@standing, beliefs) }
+
+pub fn Mind.has_ever_held(self, belief: Belief) -> Bool { backs(@heard, belief) }
+
+pub fn Mind.worth(self, belief: Belief) -> Int { worth_after(@shifts, belief) }
+
+fn worth_after(shifts: Map<Belief, Int>, belief: Belief) -> Int {
+  belief.worth + (shifts.get(belief) else 0)
+}
+
+// Makes a belief dearer, or with a negative amount, easier to give up.
+pub fn Mind.shift(edit self, belief: Belief, amount: Int) {
+  claim @worth(belief) == (old self).worth(belief) + amount
+  claim every other: Belief { other == belief or @worth(other) == (old self).worth(other) }
+  claim @standing == old @standing
+
+  @shifts.get_or_insert(belief, 0) += amount
+}
+
+// He takes a reason only if it's new to him and he believes its premises. It may revive a
+// contradiction that he knows of, and then he resolves that at once.
+pub fn Mind.hear(edit self, reason: Reason) -> List<Revision> {
+  claim if (old self).accepts(reason) {
+    @heard.has(reason) and if result.is_empty() { @standing == old @standing + [reason] }
+  } else {
+    result.is_empty() and identical(self, old self)
+  }
+
+  if not @accepts(reason) { return [] }
+  @heard.push(reason)
+  @standing.push(reason)
+  settle(edit @standing, @clashes, @shifts)
+}
+
+pub fn Mind.accepts(self, reason: Reason) -> Bool {
+  claim result
+    == (not @heard.has(reason)
+      and every premise in reason.premises { is_backed(@standing, premise) })
+
+  not @heard.has(reason) and @holds_all(reason.premises)
+}
+
+pub fn Mind.lay_out(edit self, clash: Clash) -> List<Revision> {
+  claim @clashes.has(clash)
+  claim if not (old self).holds_all(clash) { result.is_empty() and @standing == old @standing }
+
+  @clashes.push(clash)
+  settle(edit @standing, @clashes, @shifts)
+}
+
+// One drop may not be enough, since what clashes may have other support.
+fn settle(
+  edit standing: List<Reason>,
+  clashes: [Clash],
+  shifts: Map<Belief, Int>,
+) -> List<Revision> {
+  proved require is_grounded(standing)
+  claim is_grounded(standing) and is_consistent(standing, clashes)
+  claim every reason in standing { (old standing).has(reason) }
+  claim result.is_empty() == is_consistent(old standing, clashes)
+  claim if result.is_empty() { standing == old standing }
+
+  var revisions = List<Revision>()
+  while clashes.first_where(clash => backs_all(standing, clash)) is some(clash) {
+    invariant is_grounded(standing)
+    invariant every reason in standing { (old standing).has(reason) }
+    invariant if revisions.is_empty() {
+      standing == old standing
+    } else {
+      not is_consistent(old standing, clashes)
+    }
+
+    revisions.push(drop_cheapest(edit standing, clash, shifts))
+  }
+
+  revisions
+}
+
+fn drop_cheapest(edit standing: List<Reason>, clash: Clash, shifts: Map<Belief, Int>) -> Revision {
+  proved require every belief in clash { is_backed(standing, belief) }
+  claim result.weighed == support.involved(old standing, clash)
+  claim result.weighed.has(result.dropped)
+  claim every belief in result.weighed {
+    worth_after(shifts, result.dropped) <= worth_after(shifts, belief)
+  }
+
+  claim standing == support.surviving(old standing, result.dropped)
+
+  weighed = support.involved(standing, clash)
+  dropped = weighed.min_by(belief => worth_after(shifts, belief)) else panic("a clash isn't empty")
+  kept = support.surviving(standing, dropped)
+
+  var fallen = List<Belief>(), spared = List<Belief>()
+  for reason in standing {
+    if reason.belief == dropped or kept.has(reason) { continue }
+    edit group = if backs(kept, reason.belief) { spared } else { fallen }
+    group.push_unique(reason.belief)
+  }
+
+  standing = kept
+  Revision { weighed, dropped, fallen, spared }
+}
