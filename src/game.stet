@@ -1,0 +1,60 @@
+// Answers each line that the player types with a page of text. It uses no ports.
+import ./beliefs { Belief }
+import ./command
+import ./lyle
+import ./mind { Mind }
+import ./page { Page }
+import ./survey
+
+const introduction = """
+  IT WILL FIT SOMEHOW
+  Dot from next door catches you at the mailbox. "He's put the last coat on," she says. "He wants to launch on Saturday. Would you go down and have a word? I'd do it, but I have to live here."
+  So here you are in Lyle's basement, with Lyle, and a twenty-foot boat called the Eventually. She took him eleven years and she is beautiful. Behind her is a door, of the sort that you would use for a person.
+  Lyle spent thirty-one years with County Weights and Measures, and he cannot abide a contradiction. Show him one and he will give up a belief on the spot. It will be whichever one he can best spare.
+  "Come to see her off?" he says.
+  """
+
+const commands: List<(Text, Text)> = [
+  ("beliefs", "list what he believes, and how dearly"),
+  ("why NAME", "ask about one belief, as in: why tape"),
+  ("quit", "stop playing"),
+]
+
+pub type Game { mind: Mind, pub readonly is_over: Bool = false }
+
+pub fn Game.new() -> Game { Game { mind: lyle.first_mind() } }
+
+pub fn Game.opening(self) -> Page {
+  var page = Page()
+  page.prose(introduction)
+  page
+}
+
+pub fn Game.respond(edit self, line: Str) -> Page {
+  var page = Page()
+  match command.parse(line) {
+    some(:beliefs) => survey.list_beliefs(edit page, @mind)
+    some(:why(name)) => @ask_why(edit page, name)
+    some(:help) => add_help(edit page)
+    some(:quit) => {
+      page.prose("You remember something in the oven.")
+      @is_over = true
+    }
+    none => page.prose("Lyle waits politely for that to turn into something. (Try: help)")
+  }
+
+  page
+}
+
+fn Game.ask_why(self, edit page: Page, name: Str) {
+  if Belief.from_name(name) is some(belief) and @mind.has_ever_held(belief) {
+    survey.explain(edit page, @mind, belief)
+  } else {
+    page.prose("\"Why what?\" (Use a name from the list of beliefs, as in: why tape)")
+  }
+}
+
+fn add_help(edit page: Page) {
+  page.prose("Help Lyle face the door. You can type:")
+  for (words, meaning) in commands { page.item("  {words.pad_end(12)}", meaning) }
+}

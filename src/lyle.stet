@@ -1,0 +1,56 @@
+// What Lyle believes when the evening begins, and how he talks about each belief.
+import ./beliefs { Belief }
+import ./mind { Mind }
+import ./support { Reason }
+
+const first_reasons: List<Reason> = [
+  Reason { belief: :dance, grounds: "having been there" },
+  Reason { belief: :fit, grounds: "eleven years" },
+  Reason { belief: :float, grounds: "a promise to Dot" },
+  Reason { belief: :craft, grounds: "running his hand along her" },
+  Reason { belief: :bass, grounds: "the summer of 1987" },
+  Reason { belief: :wall, grounds: "who built it" },
+  Reason { belief: :dot, grounds: "forty-four years of checking" },
+  Reason { belief: :whole, grounds: "every boat he has seen" },
+  Reason { belief: :house, grounds: "experience" },
+  Reason { belief: :dry, grounds: "common decency" },
+  Reason { belief: :oak, grounds: "a lifetime of hitting it" },
+  Reason { belief: :sums, grounds: "Miss Halvorsen, third grade" },
+  Reason { belief: :eyes, grounds: "habit" },
+  Reason { belief: :neighbor, grounds: "the way you keep your gutters" },
+  Reason { belief: :tape, grounds: "not having thought about it" },
+  Reason { belief: :height, grounds: "a measurement in 1974", premises: [:tape] },
+  Reason { belief: :moose, grounds: "he saw it", premises: [:eyes] },
+  Reason { belief: :moose, grounds: "Dot saw it too", premises: [:dot] },
+]
+
+pub fn first_mind() -> Mind {
+  var mind = Mind()
+  for reason in first_reasons { _ = mind.hear(reason) }
+  mind
+}
+
+// What he says when he's asked about a belief that he holds.
+pub table defense(belief: Belief) -> Str {
+  :dance    => `"Lutheran church basement, February. Green dress. That one is not up for discussion."`
+  :fit      => `"I don't say I know how. I say somehow. It's a perfectly good word."`
+  :float    => `"I told Dot I'd take her across Lake Osgood with sandwiches. She has picked out the sandwiches."`
+  :craft    => `"Thirty-one years of checking other people's work. This one's mine. Go on, find a gap."`
+  :bass     => `"Six pounds two, to his five pounds fifteen. He doesn't bring it up. I have to."`
+  :wall     => `"He laid it himself, evenings, after the creamery. He wasn't a talker. That's most of what he said, right there."`
+  :dot      => `"I kept a tally the first few years. It was a waste of a column."`
+  :whole    => `"It's practically the whole idea."`
+  :house    => `"It's what I've always liked about them."`
+  :moose    => `"1994. It was waiting its turn."`
+  :height   => `"Call it six feet. I don't, but you could."`
+  :dry      => `"Pipes excepted. I'm not a fanatic."`
+  :oak      => `"White oak, inch and a quarter." He knocks on her, and then holds his hand under his arm for a bit.`
+  :sums     => `"I've had no complaints so far."`
+  :eyes     => `"They came with the head."`
+  :neighbor => `"You're all right. You were sound on the storm drain."`
+  :tape     => `"I suppose they do. It was a job, you know. You don't marry it."`
+  :inches   => `"I wrote it down myself. I don't care for it, but that's my handwriting."`
+  :wider    => `"It's an interesting fact about two separate objects."`
+}
+
+test "he accepts all of his own first reasons" { expect first_mind().standing == first_reasons }
