@@ -1,8 +1,8 @@
 // Answers each line that the player types with a page of text. It uses no ports.
 import ./beliefs { Belief }
 import ./command
-import ./lyle
-import ./mind { Mind }
+import ./evening { Evening }
+import ./narration
 import ./page { Page }
 import ./survey
 
@@ -15,25 +15,30 @@ const introduction = """
   """
 
 const commands: List<(Text, Text)> = [
+  ("1, 2, 3...", "say one of the numbered things"),
+  ("say", "list them again, as an empty line also does"),
   ("beliefs", "list what he believes, and how dearly"),
   ("why NAME", "ask about one belief, as in: why tape"),
   ("quit", "stop playing"),
 ]
 
-pub type Game { mind: Mind, pub readonly is_over: Bool = false }
+pub type Game { evening: Evening, pub readonly is_over: Bool = false }
 
-pub fn Game.new() -> Game { Game { mind: lyle.first_mind() } }
+pub fn Game.new() -> Game { Game { evening: Evening() } }
 
 pub fn Game.opening(self) -> Page {
   var page = Page()
   page.prose(introduction)
+  @add_menu(edit page)
   page
 }
 
 pub fn Game.respond(edit self, line: Str) -> Page {
   var page = Page()
   match command.parse(line) {
-    some(:beliefs) => survey.list_beliefs(edit page, @mind)
+    some(:say(number)) => @say(edit page, number)
+    some(:menu) => @add_menu(edit page)
+    some(:beliefs) => survey.list_beliefs(edit page, @evening.mind)
     some(:why(name)) => @ask_why(edit page, name)
     some(:help) => add_help(edit page)
     some(:quit) => {
@@ -46,9 +51,37 @@ pub fn Game.respond(edit self, line: Str) -> Page {
   page
 }
 
+fn Game.say(edit self, edit page: Page, number: Int) {
+  offers = @evening.offers()
+  if 1 <= number <= offers.size {
+    remark = offers[number - 1]
+
+    // allow(slow-guard): it runs once for each line typed, over a few dozen reasons.
+    revisions = @evening.say(remark)
+    narration.tell(edit page, remark, revisions, @evening)
+  } else {
+    page.prose("That isn't one of the things on the tip of your tongue.")
+  }
+
+  @add_menu(edit page)
+}
+
+fn Game.add_menu(self, edit page: Page) {
+  offers = @evening.offers()
+  page.prose(
+    if offers.is_empty() { "You can't think of anything to say." } else { "You could say:" }
+  )
+  for at, remark in offers {
+    number = "{at + 1}.".pad_start(4)
+    page.item("{number} {remark.move.label().pad_end(17)}", remark.line)
+  }
+
+  page.prose("(Type a number, or: beliefs, why NAME, help)")
+}
+
 fn Game.ask_why(self, edit page: Page, name: Str) {
-  if Belief.from_name(name) is some(belief) and @mind.has_ever_held(belief) {
-    survey.explain(edit page, @mind, belief)
+  if Belief.from_name(name) is some(belief) and @evening.mind.has_ever_held(belief) {
+    survey.explain(edit page, @evening.mind, belief)
   } else {
     page.prose("\"Why what?\" (Use a name from the list of beliefs, as in: why tape)")
   }

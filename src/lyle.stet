@@ -53,4 +53,15 @@ pub table defense(belief: Belief) -> Str {
   :wider    => `"It's an interesting fact about two separate objects."`
 }
 
+// What he says as he gives a belief up.
+pub table farewell(belief: Belief) -> Str {
+  :tape     => `"I never did trust these things," says the former Deputy Inspector of Weights and Measures, and drops his tape in the scrap bin. He is no longer any particular height.`
+  :neighbor => `"No offense," says Lyle, "but I think you may be an idiot." He says it kindly, and moves the chisels to where you can't reach them.`
+  :eyes     => `"Well, there's the trouble," says Lyle. "I've been going by what I see." He folds his glasses and puts them away, and addresses his next remarks to the water heater.`
+  :sums     => `"It's the arithmetic," he says. "I've suspected for some time. It's all a bit too neat, isn't it?"`
+  :oak      => `"Then she must squash," says Lyle, with relief. He leans on the hull. Nothing whatever happens. "There," he says.`
+  :wider    => `"I agree with every step," says Lyle, "and I've enjoyed the walk. But I'm not going in."`
+  else      => `"Well, that's that," says Lyle, and lets it go.`
+}
+
 test "he accepts all of his own first reasons" { expect first_mind().standing == first_reasons }

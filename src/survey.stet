@@ -48,4 +48,5 @@ pub fn explain(edit page: Page, mind: Mind, belief: Belief) {
   }
 }
 
+// Lists each name once.
 fn names(beliefs: [Belief]) -> Text { Set.of(beliefs).map(belief => belief.name).join(", ") }

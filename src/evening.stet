@@ -1,0 +1,43 @@
+// The state of one conversation: what can be said now, and what saying it does.
+import ./lyle
+import ./mind { Mind, Revision }
+import ./remark { Move, Need, Remark }
+import ./script
+
+pub type Evening { pub readonly mind: Mind, said: Set<Text> = Set() }
+
+pub fn Evening.new() -> Evening { Evening { mind: lyle.first_mind() } }
+
+pub fn Evening.offers(self) -> List<Remark> { script.remarks.filter(remark => @can_say(remark)) }
+
+fn Evening.can_say(self, remark: Remark) -> Bool {
+  not @said.has(remark.line) and @allows(remark.move) and remark.needs.all(need => @meets(need))
+}
+
+fn Evening.allows(self, move: Move) -> Bool {
+  match move {
+    :consequence(reason) => @mind.accepts(reason)
+    :contradiction(clash) => @mind.holds_all(clash)
+    :strengthen(belief, _) => @mind.holds(belief)
+  }
+}
+
+fn Evening.meets(self, need: Need) -> Bool {
+  match need {
+    :believes(belief) => @mind.holds(belief)
+    :has_spent(reason) => @mind.heard.has(reason) and not @mind.standing.has(reason)
+  }
+}
+
+// Returns what he gave up, in order.
+pub fn Evening.say(edit self, remark: Remark) -> List<Revision> {
+  require @can_say(remark)
+
+  @said.add(remark.line)
+  if remark.move.shift() is some((belief, amount)) { @mind.shift(belief, amount) }
+  match remark.move {
+    :consequence(reason) => @mind.hear(reason)
+    :contradiction(clash) => @mind.lay_out(clash)
+    :strengthen(_, _) => []
+  }
+}

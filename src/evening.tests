@@ -1,0 +1,24 @@
+import ./beliefs { Belief }
+import ./playing { after, is_offered }
+
+test "the first thing to go is his trust in tape measures" {
+  evening = after(["put a tape", "Which is more", "Pick two"])
+  expect evening.mind.holds_all([:fit, :sums, :oak])
+  for belief in [Belief.tape, :inches, :wider, :height] { expect not evening.mind.holds(belief) }
+}
+
+test "once the tape is dear to him, arithmetic goes instead" {
+  evening = after(["carpet", "put a tape", "Which is more", "Pick two"])
+  expect evening.mind.holds_all([:tape, :inches]) and not evening.mind.holds(:sums)
+}
+
+test "the moose survives his eyes, because Dot saw it too" {
+  evening = after(["furnace", "Pick two"])
+  expect evening.mind.holds(:moose) and not evening.mind.holds(:eyes)
+}
+
+test "a remark is offered once, and only when he believes what it relies on" {
+  expect not is_offered(after([]), "Pick two") and not is_offered(after([]), "Which is more")
+  expect not is_offered(after(["carpet"]), "carpet")
+  expect not is_offered(after(["put a tape", "Which is more", "Pick two"]), "carpet")
+}

@@ -1,0 +1,32 @@
+// One thing that the player can say. The remarks themselves are in script/.
+import ./beliefs { Belief }
+import ./mind { Clash }
+import ./support { Reason }
+
+pub type Amount = Int where it > 0
+
+// What a remark does to his mind.
+pub type Move = consequence(Reason) | contradiction(Clash) | strengthen(Belief, Amount)
+
+// What has to be so before a remark is offered, apart from what its move takes for granted.
+pub type Need =
+  | believes(Belief)
+  | has_spent(Reason)  // He accepted this reason once, and it no longer stands.
+
+pub data Remark { move: Move, needs: List<Need> = [], line: Text, reply: Text }
+
+pub fn Move.label(self) -> Text {
+  match self {
+    :consequence(reason) => "follow {reason.premises[0].name}"
+    :contradiction(_) => "confront"
+    :strengthen(belief, _) => "strengthen {belief.name}"
+  }
+}
+
+// Which belief the move makes dearer or cheaper, and by how much.
+pub fn Move.shift(self) -> (Belief, Int)? {
+  match self {
+    :strengthen(belief, amount) => (belief, amount)
+    :consequence(_) | :contradiction(_) => none
+  }
+}
