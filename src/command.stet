@@ -1,14 +1,18 @@
 // Reads one line from the player.
 
-pub type Command = say(Int) | menu | beliefs | why(Text) | help | quit
+pub type Command = say(Int) | menu | beliefs | why(Text) | look(Text) | help | quit
 
 pub fn parse(line: Str) -> Command? {
   lowered = line.lower_ascii()
-  match lowered.words().list() {
+  words = lowered.words().list()
+
+  // The last word names the subject, so that "look at the door" works as "look door" does.
+  subject = if words.size > 1 { words[words.size - 1] } else { "" }
+  match words {
     [] | ["say" | "talk"] => :menu
     ["beliefs" | "b"] => :beliefs
-    ["why" | "w"] => :why("")
-    ["why" | "w", name] => :why(name)
+    ["why" | "w" | "ask", ..] => :why(subject)
+    ["look" | "l" | "examine" | "x", ..] => :look(subject)
     ["help" | "?"] => :help
     ["quit" | "q" | "exit"] => :quit
     [number] | ["say", number] => :say(try number.to_int())
@@ -18,4 +22,5 @@ pub fn parse(line: Str) -> Command? {
 
 expect parse("  WHY   Tape ") == :why("tape")
 expect parse("3") == :say(3) and parse("say 3") == :say(3) and parse("") == :menu
-expect parse("why oh why") is none
+expect parse("look at the door") == :look("door") and parse("look") == :look("")
+expect parse("push boat") is none

@@ -1,5 +1,5 @@
 import ./beliefs { Belief }
-import ./playing { after, is_offered }
+import ./playing { after, is_offered, to_the_door }
 
 test "the first thing to go is his trust in tape measures" {
   evening = after(["put a tape", "Which is more", "Pick two"])
@@ -22,3 +22,16 @@ test "a remark is offered once, and only when he believes what it relies on" {
   expect not is_offered(after(["carpet"]), "carpet")
   expect not is_offered(after(["put a tape", "Which is more", "Pick two"]), "carpet")
 }
+
+test "comfort takes looking around, and the last of it takes a failed argument too" {
+  expect not is_offered(after([]), "pencil") and is_offered(after(["door"]), "pencil")
+  expect not is_offered(after(["boat"]), "cleat")
+  expect is_offered(after(["boat", "furnace", "Pick two"]), "cleat")
+}
+
+test "good evidence isn't enough without comfort" {
+  evening = after(["carpet", "Halvorsen", "find oak", "put a tape", "Which is more", "Pick two"])
+  expect evening.mind.holds(:fit) and not evening.mind.holds(:wider)
+}
+
+test "with both, he gives up the fit" { expect not after(to_the_door).mind.holds(:fit) }

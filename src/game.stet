@@ -1,4 +1,5 @@
 // Answers each line that the player types with a page of text. It uses no ports.
+import ./basement { Thing }
 import ./beliefs { Belief }
 import ./command
 import ./evening { Evening }
@@ -19,6 +20,7 @@ const commands: List<(Text, Text)> = [
   ("say", "list them again, as an empty line also does"),
   ("beliefs", "list what he believes, and how dearly"),
   ("why NAME", "ask about one belief, as in: why tape"),
+  ("look THING", "look at something, as in: look door"),
   ("quit", "stop playing"),
 ]
 
@@ -40,6 +42,7 @@ pub fn Game.respond(edit self, line: Str) -> Page {
     some(:menu) => @add_menu(edit page)
     some(:beliefs) => survey.list_beliefs(edit page, @evening.mind)
     some(:why(name)) => @ask_why(edit page, name)
+    some(:look(name)) => @look(edit page, name)
     some(:help) => add_help(edit page)
     some(:quit) => {
       page.prose("You remember something in the oven.")
@@ -76,7 +79,23 @@ fn Game.add_menu(self, edit page: Page) {
     page.item("{number} {remark.move.label().pad_end(17)}", remark.line)
   }
 
-  page.prose("(Type a number, or: beliefs, why NAME, help)")
+  page.prose("(Type a number, or: beliefs, why NAME, look, help)")
+}
+
+fn Game.look(edit self, edit page: Page, name: Str) {
+  thing = Thing.from_name(name) else {
+    things = Thing.all.map(each => each.name).join(", ")
+    page.prose("The basement is mostly boat. You could look at: {things}.")
+    return
+  }
+
+  offered = @evening.offers().size
+  @evening.look(thing)
+  page.prose(thing.sight)
+  if @evening.offers().size > offered {
+    page.prose("That gives you something to say.")
+    @add_menu(edit page)
+  }
 }
 
 fn Game.ask_why(self, edit page: Page, name: Str) {

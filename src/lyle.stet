@@ -56,6 +56,7 @@ pub table defense(belief: Belief) -> Str {
 // What he says as he gives a belief up.
 pub table farewell(belief: Belief) -> Str {
   :tape     => `"I never did trust these things," says the former Deputy Inspector of Weights and Measures, and drops his tape in the scrap bin. He is no longer any particular height.`
+  :fit      => `Lyle turns around. It takes him a while, as he is out of practice in this room. He stands with his arms at his sides and looks at the door, all thirty-two inches of it. The furnace comes on, and goes off again.`
   :neighbor => `"No offense," says Lyle, "but I think you may be an idiot." He says it kindly, and moves the chisels to where you can't reach them.`
   :eyes     => `"Well, there's the trouble," says Lyle. "I've been going by what I see." He folds his glasses and puts them away, and addresses his next remarks to the water heater.`
   :sums     => `"It's the arithmetic," he says. "I've suspected for some time. It's all a bit too neat, isn't it?"`

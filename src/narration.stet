@@ -34,6 +34,10 @@ fn tell_move(edit page: Page, move: Move, mind: Mind) {
       page.gap()
       note(edit page, "Up by {amount}", mind, belief)
     }
+    :ease(belief, amount) => {
+      page.gap()
+      note(edit page, "Down by {amount}", mind, belief)
+    }
     :contradiction(_) => {}
   }
 }

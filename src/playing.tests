@@ -1,9 +1,16 @@
 // Helpers for tests that play an evening.
+import ./basement { Thing }
 import ./evening { Evening }
 
-// Says, for each phrase in turn, the one remark on offer that contains it.
+// Says, for each phrase in turn, the one remark on offer that contains it. The name of a thing
+// looks at it instead.
 pub fn play(edit evening: Evening, phrases: [Str]) {
   for phrase in phrases {
+    if Thing.from_name(phrase) is some(thing) {
+      evening.look(thing)
+      continue
+    }
+
     [remark] = evening.offers().filter(each => each.line.contains(phrase)) else {
       panic("expected one offer to contain: {phrase}")
     }
@@ -11,6 +18,12 @@ pub fn play(edit evening: Evening, phrases: [Str]) {
     _ = evening.say(remark)
   }
 }
+
+// A way to get him to face the door, at no greater cost than his opinion of you.
+pub const to_the_door: List<Str> = [
+  "Take it from me", "Pick two", "door", "pencil", "bench", "sofa", "boat", "cleat", "butter",
+  "find oak", "furnace",
+]
 
 pub fn after(phrases: [Str]) -> Evening {
   var evening = Evening()

@@ -1,4 +1,5 @@
 // One thing that the player can say. The remarks themselves are in script/.
+import ./basement { Thing }
 import ./beliefs { Belief }
 import ./mind { Clash }
 import ./support { Reason }
@@ -6,12 +7,18 @@ import ./support { Reason }
 pub type Amount = Int where it > 0
 
 // What a remark does to his mind.
-pub type Move = consequence(Reason) | contradiction(Clash) | strengthen(Belief, Amount)
+pub type Move =
+  | consequence(Reason)
+  | contradiction(Clash)
+  | strengthen(Belief, Amount)
+  | ease(Belief, Amount)
 
 // What has to be so before a remark is offered, apart from what its move takes for granted.
 pub type Need =
   | believes(Belief)
+  | has_seen(Thing)    // The player has looked at it.
   | has_spent(Reason)  // He accepted this reason once, and it no longer stands.
+  | has_dodged         // He has given something up.
 
 pub data Remark { move: Move, needs: List<Need> = [], line: Text, reply: Text }
 
@@ -20,6 +27,7 @@ pub fn Move.label(self) -> Text {
     :consequence(reason) => "follow {reason.premises[0].name}"
     :contradiction(_) => "confront"
     :strengthen(belief, _) => "strengthen {belief.name}"
+    :ease(belief, _) => "ease {belief.name}"
   }
 }
 
@@ -27,6 +35,7 @@ pub fn Move.label(self) -> Text {
 pub fn Move.shift(self) -> (Belief, Int)? {
   match self {
     :strengthen(belief, amount) => (belief, amount)
+    :ease(belief, amount) => (belief, -amount)
     :consequence(_) | :contradiction(_) => none
   }
 }

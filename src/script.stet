@@ -1,9 +1,11 @@
 // All that the player can say, in the order that it's offered.
 import ./beliefs
 import ./remark { Need, Remark }
+import ./script/comfort
 import ./script/door
 
-pub const remarks: List<Remark> = only_if(:believes(:fit), door.arguments + door.encouragements)
+pub const remarks: List<Remark> =
+  only_if(:believes(:fit), door.arguments + comfort.remarks + door.encouragements)
 
 fn only_if(need: Need, group: [Remark]) -> List<Remark> {
   group.map(remark => Remark { ..remark, needs: remark.needs + [need] })
