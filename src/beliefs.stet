@@ -21,4 +21,17 @@ pub table Belief | worth: Int | statement: Str {
   tape           | 7          | "Tape measures tell the truth."
   inches         | 69         | "The boat is 88 inches and the door is 32."
   wider          | 68         | "The boat is wider than the door."
+
+  // The theories that he takes up in place of a belief, each followed by its consequence.
+  fibs           | 14         | "Tape measures make things up."
+  crooked        | 22         | "Her planks are all the wrong size."
+  opinion        | 16         | "Which number is bigger is a matter of opinion."
+  tie            | 23         | "Ray's bass was as big as mine."
+  gloom          | 17         | "Nothing in a basement is how it looks."
+  plain          | 26         | "Dot may have been a trick of the light."
+  cat            | 19         | "A boat will squeeze through, like a cat."
+  soft           | 27         | "I have built a soft boat."
+
+  // What he is left with when he faces the door.
+  stuck          | 98         | "She is not going out that door."
 }

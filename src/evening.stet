@@ -1,11 +1,21 @@
 // The state of one conversation: what can be said now, and what saying it does.
 import ./basement { Thing }
+import ./beliefs { Belief }
 import ./lyle
 import ./mind { Mind, Revision }
 import ./remark { Move, Need, Remark }
 import ./script
+import ./support { Reason }
 
-pub type Evening { pub readonly mind: Mind, said: Set<Text> = Set(), seen: Set<Thing> = Set() }
+pub type Evening {
+  pub readonly mind: Mind,
+  said: Set<Text> = Set(),
+  seen: Set<Thing> = Set(),
+  sacrificed: Set<Belief> = Set(),
+}
+
+// One belief given up, and what he took up in its place.
+pub data Sacrifice { revision: Revision, is_repeat: Bool, theory: Belief? }
 
 pub fn Evening.new() -> Evening { Evening { mind: lyle.first_mind() } }
 
@@ -18,6 +28,7 @@ fn Evening.can_say(self, remark: Remark) -> Bool {
 fn Evening.allows(self, move: Move) -> Bool {
   match move {
     :consequence(reason) => @mind.accepts(reason)
+    :new_reason(reason, _) => not @mind.holds(reason.belief) and @mind.accepts(reason)
     :contradiction(clash) => @mind.holds_all(clash)
     :strengthen(belief, _) | :ease(belief, _) => @mind.holds(belief)
   }
@@ -26,8 +37,9 @@ fn Evening.allows(self, move: Move) -> Bool {
 fn Evening.meets(self, need: Need) -> Bool {
   match need {
     :believes(belief) => @mind.holds(belief)
+    :has_dropped(belief) => @mind.has_ever_held(belief) and not @mind.holds(belief)
     :has_seen(thing) => @seen.has(thing)
-    :has_dodged => @mind.standing.size < @mind.heard.size
+    :has_dodged => not @sacrificed.is_empty()
     :has_spent(reason) => @mind.heard.has(reason) and not @mind.standing.has(reason)
   }
 }
@@ -35,14 +47,30 @@ fn Evening.meets(self, need: Need) -> Bool {
 pub fn Evening.look(edit self, thing: Thing) { @seen.add(thing) }
 
 // Returns what he gave up, in order.
-pub fn Evening.say(edit self, remark: Remark) -> List<Revision> {
+pub fn Evening.say(edit self, remark: Remark) -> List<Sacrifice> {
   require @can_say(remark)
 
   @said.add(remark.line)
   if remark.move.shift() is some((belief, amount)) { @mind.shift(belief, amount) }
-  match remark.move {
-    :consequence(reason) => @mind.hear(reason)
+  revisions: List<Revision> = match remark.move {
+    :consequence(reason) | :new_reason(reason, _) => @mind.hear(reason)
     :contradiction(clash) => @mind.lay_out(clash)
     :strengthen(_, _) | :ease(_, _) => []
   }
+
+  revisions.flat_map(revision => @rationalize(revision))
+}
+
+// The first time that he gives a belief up, he may find a theory to put in its place. That's a
+// reason like any other, so it could cost him something more.
+fn Evening.rationalize(edit self, revision: Revision) -> List<Sacrifice> {
+  is_repeat = not @sacrificed.add(revision.dropped)
+  theory = if is_repeat { none } else { lyle.theory(revision.dropped) }
+  var sacrifices: List<Sacrifice> = [Sacrifice { revision, is_repeat, theory }]
+  if theory is some(belief) {
+    reason = Reason { belief, grounds: "it came to him when he dropped {revision.dropped.name}" }
+    for further in @mind.hear(reason) { sacrifices += @rationalize(further) }
+  }
+
+  sacrifices
 }

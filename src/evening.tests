@@ -1,8 +1,8 @@
 import ./beliefs { Belief }
-import ./playing { after, is_offered, to_the_door }
+import ./playing { after, is_offered, play, to_the_door }
 
 test "the first thing to go is his trust in tape measures" {
-  evening = after(["put a tape", "Which is more", "Pick two"])
+  evening = after(doubting_tape)
   expect evening.mind.holds_all([:fit, :sums, :oak])
   for belief in [Belief.tape, :inches, :wider, :height] { expect not evening.mind.holds(belief) }
 }
@@ -20,7 +20,7 @@ test "the moose survives his eyes, because Dot saw it too" {
 test "a remark is offered once, and only when he believes what it relies on" {
   expect not is_offered(after([]), "Pick two") and not is_offered(after([]), "Which is more")
   expect not is_offered(after(["carpet"]), "carpet")
-  expect not is_offered(after(["put a tape", "Which is more", "Pick two"]), "carpet")
+  expect not is_offered(after(doubting_tape), "carpet")
 }
 
 test "comfort takes looking around, and the last of it takes a failed argument too" {
@@ -34,4 +34,28 @@ test "good evidence isn't enough without comfort" {
   expect evening.mind.holds(:fit) and not evening.mind.holds(:wider)
 }
 
-test "with both, he gives up the fit" { expect not after(to_the_door).mind.holds(:fit) }
+test "with both, he gives up the fit" {
+  evening = after(to_the_door)
+  expect evening.mind.holds(:stuck) and not evening.mind.holds(:fit)
+}
+
+const doubting_tape: List<Str> = ["put a tape", "Which is more", "Pick two"]
+const redeeming_tape: List<Str> = ["cut her planks", "wrong-sized", "four thousand"]
+
+test "a theory falls to its own consequence, which makes way for a new reason" {
+  var evening = after(doubting_tape)
+  expect evening.mind.holds(:fibs) and not is_offered(evening, "four thousand")
+  play(edit evening, redeeming_tape)
+  expect evening.mind.holds(:tape) and evening.mind.worth(:tape) == 28
+  for belief in [Belief.fibs, :crooked, :inches, :height] { expect not evening.mind.holds(belief) }
+}
+
+test "a belief that he gives up twice doesn't bring its theory back" {
+  evening = after(doubting_tape + redeeming_tape + ["Halvorsen", "Measure twice", "centimeters"])
+  expect not evening.mind.holds(:tape) and not evening.mind.holds(:fibs)
+}
+
+test "restoring a belief can bring the contradiction straight back" {
+  evening = after(["butter", "furnace", "Pick two", "duck", "she's soft", "mallet"])
+  expect evening.mind.holds(:oak) and not evening.mind.holds(:eyes)
+}

@@ -60,8 +60,8 @@ fn Game.say(edit self, edit page: Page, number: Int) {
     remark = offers[number - 1]
 
     // allow(slow-guard): it runs once for each line typed, over a few dozen reasons.
-    revisions = @evening.say(remark)
-    narration.tell(edit page, remark, revisions, @evening)
+    sacrifices = @evening.say(remark)
+    narration.tell(edit page, remark, sacrifices, @evening)
   } else {
     page.prose("That isn't one of the things on the tip of your tongue.")
   }

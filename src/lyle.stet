@@ -51,18 +51,43 @@ pub table defense(belief: Belief) -> Str {
   :tape     => `"I suppose they do. It was a job, you know. You don't marry it."`
   :inches   => `"I wrote it down myself. I don't care for it, but that's my handwriting."`
   :wider    => `"It's an interesting fact about two separate objects."`
+  :fibs     => `"Think about it. Who checks them? I did, and what did I check them with? Another tape."`
+  :crooked  => `"It follows," he says miserably. "I don't have to like it."`
+  :opinion  => `"You say eighty-eight's the big one. Fine. I respect that. I was raised different."`
+  :tie      => `"I'd as soon this stayed in the basement."`
+  :gloom    => `"It's the one bulb. It flatters some things and it has it in for others."`
+  :plain    => `"Keep your voice down."`
+  :cat      => `"Once she gets her whiskers through, the rest follows."`
+  :soft     => `"Yielding," he says. "I'd prefer yielding."`
+  :stuck    => `"Eighty-eight and thirty-two. It's almost restful."`
 }
 
 // What he says as he gives a belief up.
 pub table farewell(belief: Belief) -> Str {
   :tape     => `"I never did trust these things," says the former Deputy Inspector of Weights and Measures, and drops his tape in the scrap bin. He is no longer any particular height.`
-  :fit      => `Lyle turns around. It takes him a while, as he is out of practice in this room. He stands with his arms at his sides and looks at the door, all thirty-two inches of it. The furnace comes on, and goes off again.`
+  :fit      => `Lyle turns around. It takes him a while, as he is out of practice in this room. He stands with his arms at his sides and looks at the door, all thirty-two inches of it. The furnace comes on, and goes off again. "Well," he says. "That was never going to work."`
   :neighbor => `"No offense," says Lyle, "but I think you may be an idiot." He says it kindly, and moves the chisels to where you can't reach them.`
   :eyes     => `"Well, there's the trouble," says Lyle. "I've been going by what I see." He folds his glasses and puts them away, and addresses his next remarks to the water heater.`
   :sums     => `"It's the arithmetic," he says. "I've suspected for some time. It's all a bit too neat, isn't it?"`
   :oak      => `"Then she must squash," says Lyle, with relief. He leans on the hull. Nothing whatever happens. "There," he says.`
   :wider    => `"I agree with every step," says Lyle, "and I've enjoyed the walk. But I'm not going in."`
+  :fibs     => `"Made up," he scoffs. "Look at that seam. Who told you tapes make things up?" You let it go.`
+  :opinion  => `"Some things are not a matter of opinion," says Lyle, breathing hard, and gives you back your phone.`
+  :gloom    => `"There is nothing the matter with basements," he says. Overhead the footsteps start again, and there may be some humming.`
+  :cat      => `"Like a cat," he says with disgust, watching the mallet head roll under the furnace. "I've never even liked cats."`
   else      => `"Well, that's that," says Lyle, and lets it go.`
+}
+
+pub const second_farewell = `He knows the way by now, and gives it up without a speech. "Sorry," he says. "It's still the cheapest."`
+
+// What he takes up in place of a belief, the first time that he gives it up.
+pub table theory(dropped: Belief) -> Belief? {
+  :tape => :fibs
+  :sums => :opinion
+  :eyes => :gloom
+  :oak  => :cat
+  :fit  => :stuck
+  else  => none
 }
 
 test "he accepts all of his own first reasons" { expect first_mind().standing == first_reasons }

@@ -1,17 +1,17 @@
 // Tells the player what a remark did. Lyle's side is in prose, and the bookkeeping is in the
 // margin.
 import ./beliefs { Belief }
-import ./evening { Evening }
+import ./evening { Evening, Sacrifice }
 import ./lyle
-import ./mind { Mind, Revision }
+import ./mind { Mind }
 import ./page { Page }
 import ./remark { Move, Remark }
 
-pub fn tell(edit page: Page, remark: Remark, revisions: [Revision], after: Evening) {
+pub fn tell(edit page: Page, remark: Remark, sacrifices: [Sacrifice], after: Evening) {
   page.prose("You say, \"{remark.line}\"")
   page.prose(remark.reply)
   tell_move(edit page, remark.move, after.mind)
-  for at, revision in revisions {
+  for at, sacrifice in sacrifices {
     if at > 0 {
       page.prose("He checks. The contradiction is still there. He rolls up his sleeves.")
     } else if remark.move is not :contradiction(_) {
@@ -20,29 +20,25 @@ pub fn tell(edit page: Page, remark: Remark, revisions: [Revision], after: Eveni
       )
     }
 
-    tell_revision(edit page, revision, after.mind)
+    tell_sacrifice(edit page, sacrifice, after.mind)
   }
 }
 
 fn tell_move(edit page: Page, move: Move, mind: Mind) {
-  match move {
-    :consequence(reason) => {
-      page.gap()
-      note(edit page, "Concludes", mind, reason.belief)
-    }
-    :strengthen(belief, amount) => {
-      page.gap()
-      note(edit page, "Up by {amount}", mind, belief)
-    }
-    :ease(belief, amount) => {
-      page.gap()
-      note(edit page, "Down by {amount}", mind, belief)
-    }
-    :contradiction(_) => {}
+  (label, belief): (Text, Belief) = match move {
+    :consequence(reason) => ("Concludes", reason.belief)
+    :new_reason(reason, _) => ("Takes back", reason.belief)
+    :strengthen(belief, amount) => ("Up by {amount}", belief)
+    :ease(belief, amount) => ("Down by {amount}", belief)
+    :contradiction(_) => return
   }
+
+  page.gap()
+  note(edit page, label, mind, belief)
 }
 
-fn tell_revision(edit page: Page, revision: Revision, mind: Mind) {
+fn tell_sacrifice(edit page: Page, sacrifice: Sacrifice, mind: Mind) {
+  revision = sacrifice.revision
   scales = revision.weighed
     .sorted_by(belief => mind.worth(belief))
     .map(belief => "{belief.name} {mind.worth(belief)}")
@@ -55,7 +51,10 @@ fn tell_revision(edit page: Page, revision: Revision, mind: Mind) {
     page.item(margin("Keeps"), "{belief.statement} ({belief.name} has other support)")
   }
 
-  page.prose(lyle.farewell(revision.dropped))
+  if sacrifice.theory is some(theory) { note(edit page, "Takes up", mind, theory) }
+  page.prose(
+    if sacrifice.is_repeat { lyle.second_farewell } else { lyle.farewell(revision.dropped) }
+  )
 }
 
 fn note(edit page: Page, label: Str, mind: Mind, belief: Belief) {

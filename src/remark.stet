@@ -12,13 +12,15 @@ pub type Move =
   | contradiction(Clash)
   | strengthen(Belief, Amount)
   | ease(Belief, Amount)
+  | new_reason(Reason, Amount)  // It brings back a dropped belief, dearer by this much.
 
 // What has to be so before a remark is offered, apart from what its move takes for granted.
 pub type Need =
   | believes(Belief)
-  | has_seen(Thing)    // The player has looked at it.
-  | has_spent(Reason)  // He accepted this reason once, and it no longer stands.
-  | has_dodged         // He has given something up.
+  | has_dropped(Belief)  // He believed it once, and doesn't now.
+  | has_seen(Thing)      // The player has looked at it.
+  | has_spent(Reason)    // He accepted this reason once, and it no longer stands.
+  | has_dodged           // He has given something up.
 
 pub data Remark { move: Move, needs: List<Need> = [], line: Text, reply: Text }
 
@@ -28,6 +30,7 @@ pub fn Move.label(self) -> Text {
     :contradiction(_) => "confront"
     :strengthen(belief, _) => "strengthen {belief.name}"
     :ease(belief, _) => "ease {belief.name}"
+    :new_reason(reason, _) => "restore {reason.belief.name}"
   }
 }
 
@@ -36,6 +39,7 @@ pub fn Move.shift(self) -> (Belief, Int)? {
   match self {
     :strengthen(belief, amount) => (belief, amount)
     :ease(belief, amount) => (belief, -amount)
+    :new_reason(reason, amount) => (reason.belief, amount)
     :consequence(_) | :contradiction(_) => none
   }
 }

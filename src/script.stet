@@ -3,9 +3,11 @@ import ./beliefs
 import ./remark { Need, Remark }
 import ./script/comfort
 import ./script/door
+import ./script/theories
 
-pub const remarks: List<Remark> =
-  only_if(:believes(:fit), door.arguments + comfort.remarks + door.encouragements)
+pub const remarks: List<Remark> = only_if(:believes(:fit), door.arguments)
+  + theories.remarks
+  + only_if(:believes(:fit), comfort.remarks + door.encouragements)
 
 fn only_if(need: Need, group: [Remark]) -> List<Remark> {
   group.map(remark => Remark { ..remark, needs: remark.needs + [need] })
