@@ -21,6 +21,7 @@ pub table Belief | worth: Int | statement: Str {
   tape           | 7          | "Tape measures tell the truth."
   inches         | 69         | "The boat is 88 inches and the door is 32."
   wider          | 68         | "The boat is wider than the door."
+  verdict        | 96         | "It won't fit, dear."
 
   // The theories that he takes up in place of a belief, each followed by its consequence.
   fibs           | 14         | "Tape measures make things up."

@@ -40,7 +40,9 @@ fn Evening.meets(self, need: Need) -> Bool {
     :has_dropped(belief) => @mind.has_ever_held(belief) and not @mind.holds(belief)
     :has_seen(thing) => @seen.has(thing)
     :has_dodged => not @sacrificed.is_empty()
-    :has_spent(reason) => @mind.heard.has(reason) and not @mind.standing.has(reason)
+    :has_spent_any(reasons) => {
+      reasons.any(reason => @mind.heard.has(reason) and not @mind.standing.has(reason))
+    }
   }
 }
 

@@ -1,5 +1,5 @@
 import ./beliefs { Belief }
-import ./playing { after, is_offered, play, to_the_door }
+import ./playing { after, is_offered, losing_oak_twice, play, to_the_door }
 
 test "the first thing to go is his trust in tape measures" {
   evening = after(doubting_tape)
@@ -58,4 +58,38 @@ test "a belief that he gives up twice doesn't bring its theory back" {
 test "restoring a belief can bring the contradiction straight back" {
   evening = after(["butter", "furnace", "Pick two", "duck", "she's soft", "mallet"])
   expect evening.mind.holds(:oak) and not evening.mind.holds(:eyes)
+}
+
+test "once he faces the door, he tries each way out from the cheapest up" {
+  var evening = after(to_the_door)
+  steps: List<(Str, Belief)> = [
+    ("what gives", :dry),
+    ("peaches", :house),
+    ("wrens", :whole),
+    ("which plank", :wall),
+    ("Nobody's making you", :float),
+    ("a hat", :dry),
+  ]
+
+  for (phrase, plan) in steps {
+    play(edit evening, [phrase])
+    dropped = [Belief.dry, :house, :whole, :wall, :float].filter(way => not evening.mind.holds(way))
+    expect dropped == [plan]
+  }
+}
+
+test "an eased wall goes before the boat is cut up" {
+  evening = after(to_the_door + ["wall", "ten-foot beam", "what gives", "peaches", "wrens"])
+  expect evening.mind.holds(:whole) and not evening.mind.holds(:wall)
+}
+
+test "Dot can be asked only after a second try has failed" {
+  expect not is_offered(after(doubting_tape), "top of the stairs")
+  expect is_offered(after(losing_oak_twice), "top of the stairs")
+}
+
+test "he gives up even Dot before the fit, unless she's been made dearer" {
+  asking: List<Str> = ["top of the stairs", "One of you"]
+  expect not after(losing_oak_twice + asking).mind.holds(:dot)
+  expect after(losing_oak_twice + ["stairs", "Even once"] + asking).mind.holds_all([:dot, :stuck])
 }

@@ -51,6 +51,7 @@ pub table defense(belief: Belief) -> Str {
   :tape     => `"I suppose they do. It was a job, you know. You don't marry it."`
   :inches   => `"I wrote it down myself. I don't care for it, but that's my handwriting."`
   :wider    => `"It's an interesting fact about two separate objects."`
+  :verdict  => `"Dot says so. I'm just holding it for her."`
   :fibs     => `"Think about it. Who checks them? I did, and what did I check them with? Another tape."`
   :crooked  => `"It follows," he says miserably. "I don't have to like it."`
   :opinion  => `"You say eighty-eight's the big one. Fine. I respect that. I was raised different."`
@@ -75,6 +76,12 @@ pub table farewell(belief: Belief) -> Str {
   :opinion  => `"Some things are not a matter of opinion," says Lyle, breathing hard, and gives you back your phone.`
   :gloom    => `"There is nothing the matter with basements," he says. Overhead the footsteps start again, and there may be some humming.`
   :cat      => `"Like a cat," he says with disgust, watching the mallet head roll under the furnace. "I've never even liked cats."`
+  :dot      => `"Dorothy," says Lyle, in a voice that he has never used before, "I think you may be mistaken."`
+  :dry      => `"We've been looking at it backwards," says Lyle. "Why take the boat to the water?" He is eyeing the hose. "She only draws two feet."`
+  :house    => `"It isn't the boat that's in the wrong place," says Lyle. "It's the house." He has a catalog of jacks. He seems to have had it for some time.`
+  :whole    => `"Eighty-eight into thirty-two goes three times," says Lyle, "lengthwise." He takes down the big saw, and his hand is almost steady.`
+  :wall     => `Lyle walks over and lays his hand on the wall, on top of the larger handprint. It's about the same size now. "It'll have to be you, then," he says.`
+  :float    => `"Then she doesn't float," says Lyle. He tries it again, to hear how it sounds. "She's a boat that doesn't go anywhere."`
   else      => `"Well, that's that," says Lyle, and lets it go.`
 }
 

@@ -25,6 +25,12 @@ pub const to_the_door: List<Str> = [
   "find oak", "furnace",
 ]
 
+// A way to lose for good a belief that every argument about the door needs.
+pub const losing_oak_twice: List<Str> = [
+  "butter", "furnace", "Pick two", "duck", "she's soft", "mallet", "which floor", "lighting",
+  "Lutherans", "in the yard",
+]
+
 pub fn after(phrases: [Str]) -> Evening {
   var evening = Evening()
   play(edit evening, phrases)

@@ -17,10 +17,10 @@ pub type Move =
 // What has to be so before a remark is offered, apart from what its move takes for granted.
 pub type Need =
   | believes(Belief)
-  | has_dropped(Belief)  // He believed it once, and doesn't now.
-  | has_seen(Thing)      // The player has looked at it.
-  | has_spent(Reason)    // He accepted this reason once, and it no longer stands.
-  | has_dodged           // He has given something up.
+  | has_dropped(Belief)          // He believed it once, and doesn't now.
+  | has_seen(Thing)              // The player has looked at it.
+  | has_spent_any(List<Reason>)  // He accepted one of these, and it no longer stands.
+  | has_dodged                   // He has given something up.
 
 pub data Remark { move: Move, needs: List<Need> = [], line: Text, reply: Text }
 

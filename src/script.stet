@@ -3,11 +3,14 @@ import ./beliefs
 import ./remark { Need, Remark }
 import ./script/comfort
 import ./script/door
+import ./script/dot
 import ./script/theories
+import ./script/ways_out
 
 pub const remarks: List<Remark> = only_if(:believes(:fit), door.arguments)
   + theories.remarks
-  + only_if(:believes(:fit), comfort.remarks + door.encouragements)
+  + only_if(:believes(:fit), comfort.remarks + door.encouragements + dot.remarks)
+  + only_if(:believes(:stuck), ways_out.remarks)
 
 fn only_if(need: Need, group: [Remark]) -> List<Remark> {
   group.map(remark => Remark { ..remark, needs: remark.needs + [need] })

@@ -11,6 +11,10 @@ const compared = Reason {
   premises: [:inches, :sums],
 }
 
+pub const measured_again = Reason { ..measured, grounds: "you measured again, from the other side" }
+pub const compared_again = Reason { ..compared, grounds: "it's worse in metric" }
+pub const looked_again = Reason { ..looked, grounds: "he saw her from outside" }
+
 pub const arguments: List<Remark> = [
   Remark {
     move: :contradiction([:fit, :wider, :oak]),
@@ -49,24 +53,24 @@ pub const arguments: List<Remark> = [
       """,
   },
   Remark {
-    move: :consequence(Reason { ..measured, grounds: "you measured again, from the other side" }),
-    needs: [:has_spent(measured)],
+    move: :consequence(measured_again),
+    needs: [:has_spent_any([measured])],
     line: "Measure twice, you always say. Let's try it from the other side.",
     reply: """
       From the other side it is eighty-eight and thirty-two. "That's quite a coincidence," says Lyle, and writes it on the other cuff.
       """,
   },
   Remark {
-    move: :consequence(Reason { ..compared, grounds: "it's worse in metric" }),
-    needs: [:has_spent(compared)],
+    move: :consequence(compared_again),
+    needs: [:has_spent_any([compared])],
     line: "Try it in centimeters.",
     reply: """
       "Two hundred twenty-four, and eighty-one. So she's wider in Canada too." He shakes his head. "It's worse there, if anything."
       """,
   },
   Remark {
-    move: :consequence(Reason { ..looked, grounds: "he saw her from outside", premises: [:eyes] }),
-    needs: [:has_spent(looked)],
+    move: :consequence(looked_again),
+    needs: [:has_spent_any([looked])],
     line: "Go out in the yard, and tell me what you see through the door.",
     reply: """
       "Boat," he calls. And to the left? "More boat. It goes on behind the wall on both sides." He comes in and wipes his feet for some time.
