@@ -1,6 +1,6 @@
 // Reads one line from the player.
 
-pub type Command = say(Int) | menu | beliefs | why(Text) | look(Text) | help | quit
+pub type Command = say(Int) | menu | beliefs | why(Text) | look(Text) | goodnight | help | quit
 
 pub fn parse(line: Str) -> Command? {
   lowered = line.lower_ascii()
@@ -13,6 +13,7 @@ pub fn parse(line: Str) -> Command? {
     ["beliefs" | "b"] => :beliefs
     ["why" | "w" | "ask", ..] => :why(subject)
     ["look" | "l" | "examine" | "x", ..] => :look(subject)
+    ["goodnight" | "leave"] | ["good", "night"] => :goodnight
     ["help" | "?"] => :help
     ["quit" | "q" | "exit"] => :quit
     [number] | ["say", number] => :say(try number.to_int())

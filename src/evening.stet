@@ -1,6 +1,7 @@
 // The state of one conversation: what can be said now, and what saying it does.
 import ./basement { Thing }
 import ./beliefs { Belief }
+import ./endings { Ending }
 import ./lyle
 import ./mind { Mind, Revision }
 import ./remark { Move, Need, Remark }
@@ -9,8 +10,10 @@ import ./support { Reason }
 
 pub type Evening {
   pub readonly mind: Mind,
+  pub readonly ending: Ending? = none,
   said: Set<Text> = Set(),
   seen: Set<Thing> = Set(),
+  eased: Set<Belief> = Set(),
   sacrificed: Set<Belief> = Set(),
 }
 
@@ -22,7 +25,10 @@ pub fn Evening.new() -> Evening { Evening { mind: lyle.first_mind() } }
 pub fn Evening.offers(self) -> List<Remark> { script.remarks.filter(remark => @can_say(remark)) }
 
 fn Evening.can_say(self, remark: Remark) -> Bool {
-  not @said.has(remark.line) and @allows(remark.move) and remark.needs.all(need => @meets(need))
+  @ending is none
+    and not @said.has(remark.line)
+    and @allows(remark.move)
+    and remark.needs.all(need => @meets(need))
 }
 
 fn Evening.allows(self, move: Move) -> Bool {
@@ -31,6 +37,7 @@ fn Evening.allows(self, move: Move) -> Bool {
     :new_reason(reason, _) => not @mind.holds(reason.belief) and @mind.accepts(reason)
     :contradiction(clash) => @mind.holds_all(clash)
     :strengthen(belief, _) | :ease(belief, _) => @mind.holds(belief)
+    :agree => true
   }
 }
 
@@ -54,14 +61,21 @@ pub fn Evening.say(edit self, remark: Remark) -> List<Sacrifice> {
 
   @said.add(remark.line)
   if remark.move.shift() is some((belief, amount)) { @mind.shift(belief, amount) }
+  if remark.move is :ease(belief, _) { @eased.add(belief) }
   revisions: List<Revision> = match remark.move {
     :consequence(reason) | :new_reason(reason, _) => @mind.hear(reason)
     :contradiction(clash) => @mind.lay_out(clash)
-    :strengthen(_, _) | :ease(_, _) => []
+    :strengthen(_, _) | :ease(_, _) | :agree => []
   }
 
-  revisions.flat_map(revision => @rationalize(revision))
+  sacrifices = revisions.flat_map(revision => @rationalize(revision))
+
+  // There's no more talking once he has doubted Dot to her face.
+  if remark.move is :agree or not @mind.holds(:dot) { @end() }
+  sacrifices
 }
+
+pub fn Evening.end(edit self) { @ending = endings.choose(@mind, @eased) }
 
 // The first time that he gives a belief up, he may find a theory to put in its place. That's a
 // reason like any other, so it could cost him something more.

@@ -21,12 +21,15 @@ const commands: List<(Text, Text)> = [
   ("beliefs", "list what he believes, and how dearly"),
   ("why NAME", "ask about one belief, as in: why tape"),
   ("look THING", "look at something, as in: look door"),
-  ("quit", "stop playing"),
+  ("goodnight", "go home, and let him act on what he now believes"),
+  ("quit", "stop playing, with no ending"),
 ]
 
-pub type Game { evening: Evening, pub readonly is_over: Bool = false }
+pub type Game { evening: Evening, has_quit: Bool = false }
 
 pub fn Game.new() -> Game { Game { evening: Evening() } }
+
+pub fn Game.is_over(self) -> Bool { @has_quit or @evening.ending is not none }
 
 pub fn Game.opening(self) -> Page {
   var page = Page()
@@ -43,14 +46,19 @@ pub fn Game.respond(edit self, line: Str) -> Page {
     some(:beliefs) => survey.list_beliefs(edit page, @evening.mind)
     some(:why(name)) => @ask_why(edit page, name)
     some(:look(name)) => @look(edit page, name)
+    some(:goodnight) => {
+      page.prose("You say that it's getting late. \"Mind the third step,\" says Lyle.")
+      @evening.end()
+    }
     some(:help) => add_help(edit page)
     some(:quit) => {
       page.prose("You remember something in the oven.")
-      @is_over = true
+      @has_quit = true
     }
     none => page.prose("Lyle waits politely for that to turn into something. (Try: help)")
   }
 
+  if @evening.ending is some(ending) { narration.tell_ending(edit page, ending) }
   page
 }
 
@@ -66,7 +74,7 @@ fn Game.say(edit self, edit page: Page, number: Int) {
     page.prose("That isn't one of the things on the tip of your tongue.")
   }
 
-  @add_menu(edit page)
+  if not @is_over() { @add_menu(edit page) }
 }
 
 fn Game.add_menu(self, edit page: Page) {
@@ -79,7 +87,7 @@ fn Game.add_menu(self, edit page: Page) {
     page.item("{number} {remark.move.label().pad_end(17)}", remark.line)
   }
 
-  page.prose("(Type a number, or: beliefs, why NAME, look, help)")
+  page.prose("(Type a number, or: beliefs, why NAME, look, goodnight, help)")
 }
 
 fn Game.look(edit self, edit page: Page, name: Str) {

@@ -26,6 +26,14 @@ test "it puts up with bad bytes, and with input that just ends" with scenarios {
   })
 }
 
+test "an ending is the last thing printed, whatever is typed after it" with scenarios {
+  with_game(() => {
+    outcome = run_command("", input: "goodnight\nbeliefs\n")
+    expect outcome.exit_code == 0
+    expect outcome.stdout.ends_with("THE END: Somehow (ending 1 of 13)\n\n")
+  })
+}
+
 test "it takes no arguments but --help" with scenarios {
   with_game(() => {
     expect run_command("--help").stdout.contains("usage")

@@ -1,6 +1,7 @@
 // Tells the player what a remark did. Lyle's side is in prose, and the bookkeeping is in the
 // margin.
 import ./beliefs { Belief }
+import ./endings { Ending }
 import ./evening { Evening, Sacrifice }
 import ./lyle
 import ./mind { Mind }
@@ -24,13 +25,19 @@ pub fn tell(edit page: Page, remark: Remark, sacrifices: [Sacrifice], after: Eve
   }
 }
 
+pub fn tell_ending(edit page: Page, ending: Ending) {
+  page.prose("* * *")
+  page.prose(ending.story())
+  page.prose("THE END: {ending.title} (ending {Int(ending) + 1} of {Ending.all.size})")
+}
+
 fn tell_move(edit page: Page, move: Move, mind: Mind) {
   (label, belief): (Text, Belief) = match move {
     :consequence(reason) => ("Concludes", reason.belief)
     :new_reason(reason, _) => ("Takes back", reason.belief)
     :strengthen(belief, amount) => ("Up by {amount}", belief)
     :ease(belief, amount) => ("Down by {amount}", belief)
-    :contradiction(_) => return
+    :contradiction(_) | :agree => return
   }
 
   page.gap()

@@ -13,6 +13,7 @@ pub type Move =
   | strengthen(Belief, Amount)
   | ease(Belief, Amount)
   | new_reason(Reason, Amount)  // It brings back a dropped belief, dearer by this much.
+  | agree                       // It ends the evening.
 
 // What has to be so before a remark is offered, apart from what its move takes for granted.
 pub type Need =
@@ -28,6 +29,7 @@ pub fn Move.label(self) -> Text {
   match self {
     :consequence(reason) => "follow {reason.premises[0].name}"
     :contradiction(_) => "confront"
+    :agree => "end the evening"
     :strengthen(belief, _) => "strengthen {belief.name}"
     :ease(belief, _) => "ease {belief.name}"
     :new_reason(reason, _) => "restore {reason.belief.name}"
@@ -40,6 +42,6 @@ pub fn Move.shift(self) -> (Belief, Int)? {
     :strengthen(belief, amount) => (belief, amount)
     :ease(belief, amount) => (belief, -amount)
     :new_reason(reason, amount) => (reason.belief, amount)
-    :consequence(_) | :contradiction(_) => none
+    :consequence(_) | :contradiction(_) | :agree => none
   }
 }

@@ -4,6 +4,7 @@ import ./remark { Need, Remark }
 import ./script/comfort
 import ./script/door
 import ./script/dot
+import ./script/goodbyes
 import ./script/theories
 import ./script/ways_out
 
@@ -11,6 +12,7 @@ pub const remarks: List<Remark> = only_if(:believes(:fit), door.arguments)
   + theories.remarks
   + only_if(:believes(:fit), comfort.remarks + door.encouragements + dot.remarks)
   + only_if(:believes(:stuck), ways_out.remarks)
+  + goodbyes.remarks
 
 fn only_if(need: Need, group: [Remark]) -> List<Remark> {
   group.map(remark => Remark { ..remark, needs: remark.needs + [need] })

@@ -1,0 +1,120 @@
+// When the evening is over, Lyle acts on whatever he believes.
+import ./beliefs { Belief }
+import ./mind { Mind }
+
+pub table Ending | title: Str {
+  somehow        | "Somehow"
+  consistent     | "A Perfectly Consistent Man"
+  winch          | "The Winch"
+  cot            | "Berth"
+  thirty_two     | "Thirty-Two Inches"
+  flood          | "Inland Waters"
+  jacks          | "The House Gets Out of the Way"
+  saw            | "Port, Starboard and Middle"
+  by_eye         | "Near Enough"
+  blocks         | "Block by Block"
+  boat_door      | "For When L. Builds Something"
+  tarp           | "The Tarp"
+  best_room      | "The Best Room in the House"
+}
+
+const good_sense: List<Belief> = [:tape, :eyes, :neighbor]
+
+// `eased` has the beliefs that the player has made easier to give up.
+pub fn choose(mind: Mind, eased: Set<Belief>) -> Ending {
+  // He never sets out to do what he still believes that he mustn't.
+  claim if result is :by_eye | :blocks | :boat_door { not mind.holds(:wall) }
+  claim if result is :tarp | :best_room { not mind.holds(:float) }
+  claim if result is :saw { not mind.holds(:whole) }
+  claim if result is :jacks { not mind.holds(:house) }
+  claim if result is :flood { not mind.holds(:dry) }
+
+  // He goes on trying the door if, and only if, he thinks that she'll fit and Dot is speaking to
+  // him.
+  claim (result is :somehow | :consistent | :winch) == (mind.holds(:fit) and mind.holds(:dot))
+
+  if not mind.holds(:dot) { return :cot }
+  if mind.holds(:fit) {
+    if mind.holds(:cat) { return :winch }
+    return if good_sense.any(belief => mind.holds(belief)) { :somehow } else { :consistent }
+  }
+
+  if not mind.holds(:wall) {
+    if not mind.holds(:tape) or not mind.holds(:sums) { return :by_eye }
+    return if eased.has(:wall) { :boat_door } else { :blocks }
+  }
+
+  if not mind.holds(:float) {
+    return if eased.has(:float) { :best_room } else { :tarp }
+  }
+
+  if not mind.holds(:whole) { return :saw }
+  if not mind.holds(:house) { return :jacks }
+  if not mind.holds(:dry) { return :flood }
+  :thirty_two
+}
+
+pub fn Ending.story(self) -> Str {
+  match self {
+    :somehow => """
+      On Saturday there's a chance of rain, so Lyle puts off the launch. The Saturday after, he notices something about a cleat.
+      You see the basement light from your kitchen, most nights. It's a nice light. Dot waves to you at the mailbox and doesn't mention it, and goes on not mentioning it for years.
+      """
+    :consistent => """
+      Lyle no longer believes in measurement, the evidence of his senses, or you. There is not one contradiction in him. He has never slept better.
+      In the fall he is elected to the county board.
+      """
+    :winch => """
+      On Saturday Lyle runs a cable out the basement door to Ray's truck, butters the frame, and drops his hat as a signal.
+      Oak does not squash. The Eventually comes out into the sunshine without a scratch, wearing the door around her bow and followed by most of the wall. The kitchen settles four inches. Dot, at the sink, goes down with it and does not turn around.
+      "There," says Lyle, in the dust. "Somehow."
+      """
+    :cot => """
+      The door at the top of the stairs closes, quite gently. A minute later it opens, and a pillow comes down.
+      The Eventually sleeps two, and it's a comfort to Lyle to learn that the berths are well made. On the ninth night he calls up the laundry chute that he has been looking into it, and might be open to a new reason. A sandwich comes down.
+      You are not asked to have a word again.
+      """
+    :thirty_two => """
+      You leave him sitting on a bucket, looking at the door. Nothing has been decided.
+      Around midnight you see the basement light go off, and then, for the first time that you can remember, the one in the living room go on. Dot tells you later that he came up and said, "It won't fit," and she said, "No," and they had some toast.
+      """
+    :flood => """
+      It takes the hose three days. At ten past four on Tuesday, with no fuss at all, the Eventually lifts off her blocks.
+      She doesn't leak a drop, which is more than can be said for the basement. Lyle takes Dot out on Sundays. It's four feet to the furnace and four feet back, and he wears the cap. Your own basement is now a little damp, and you have decided to think of it as waterfront.
+      """
+    :jacks => """
+      It takes twelve jacks and a permit that the county has to invent. Dot declines to get out, and does the crossword at an altitude of nine feet while a crane slides the boat out from under her.
+      The Eventually is the loveliest thing on Lake Osgood. The house comes down again very nearly where it was. The front steps now lead to a window, but as Lyle says, you can get through it if you turn sideways.
+      """
+    :saw => """
+      She goes out the door in three long slices, like a loaf, with two and a half inches to spare.
+      Lyle reckons that putting her back together will take six years, and you have never seen a man so bravely bear good news. He has begun already, in the garage.
+      You've had a look at the garage door. You are going to give it a while.
+      """
+    :by_eye => """
+      On Saturday Lyle opens up the wall. He doesn't work out the size beforehand, having lost his faith in that sort of thing, but it's a beautiful job: square, smooth, and finished with a steel frame set in concrete.
+      It is eighty-six inches wide.
+      You stand there together for some time. "You know," says Lyle, "I think it'll fit somehow."
+      """
+    :blocks => """
+      He won't have help, and he won't use the sledge. He takes it down with a cold chisel, a block at a time, over three weeks, and numbers each one.
+      She floats. Of course she floats. He's quiet on the lake, and Dot lets him be. The blocks are stacked behind the garage in order, and now and then you see him out there with the one that has the handprints.
+      You wonder if there was something about that wall that you might have noticed for him.
+      """
+    :boat_door => """
+      The blocks come out like books off a shelf. His father had mixed that mortar weak, sixty-five years ago, and never said a word about it.
+      The whole street turns out on Saturday. Ray brings rollers, and says nothing at all, which he must have practiced. The Eventually goes under the beam with sixteen inches clear on either side. Lyle measures it twice.
+      She floats dead level. There are sandwiches, and Dot is radiantly seasick. The block with the handprints goes along as ballast, and on Monday after supper there's a knock, and it's Lyle, come to have a look at your porch.
+      """
+    :tarp => """
+      He buys a good tarp, and ties it down properly.
+      He's perfectly pleasant about it. He watches a fair amount of television. Dot takes her cushion off the stairs, and when you meet at the mailbox she says that you were quite right, and that somebody had to.
+      You keep thinking about that cushion. It seems to you that there was something else you could have said.
+      """
+    :best_room => """
+      He asks Dot if she would mind very much not going to the lake. She has to sit down, she's so relieved.
+      They have supper aboard on Fridays now, with the lamp lit and a recording of loons. You're often asked. The furnace ticks, nobody is sick, and Ray has been seen in the yard, on his knees at the little window, hoping to be noticed.
+      "Never taken on a drop," Lyle tells visitors. "Not many can say that."
+      """
+  }
+}

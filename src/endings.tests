@@ -1,0 +1,39 @@
+import ./playing { after, losing_oak_twice, to_the_door }
+
+const to_the_saw: List<Str> = to_the_door + ["what gives", "peaches", "wrens"]
+const to_the_wall: List<Str> = to_the_saw + ["which plank"]
+
+fn route(ending: Ending) -> List<Str> {
+  match ending {
+    :somehow => []
+    :consistent => ["Take it from me", "furnace", "put a tape", "Which is more", "Pick two"]
+    :winch => ["butter", "furnace", "Pick two", "get a winch"]
+    :cot => losing_oak_twice + ["top of the stairs", "One of you"]
+    :thirty_two => to_the_door
+    :flood => to_the_door + ["what gives", "the hose"]
+    :jacks => to_the_door + ["what gives", "peaches", "How many jacks"]
+    :saw => to_the_saw + ["other end of the saw"]
+    :by_eye => ["put a tape", "Which is more"] + to_the_wall + ["The wall, then"]
+    :blocks => to_the_wall + ["The wall, then"]
+    :boat_door => to_the_door + ["wall", "beam", "what gives", "peaches", "wrens", "The wall, then"]
+    :tarp => to_the_wall + ["making you", "here she stays"]
+    :best_room =>
+      to_the_door + ["stairs", "cushion", "what gives", "peaches", "wrens", "here she stays"]
+  }
+}
+
+test "every ending can be reached" {
+  ending = each(Ending.all)
+  var evening = after(route(ending))
+
+  // Only these three come of walking out on him.
+  expect (evening.ending is none) == (ending is :somehow | :consistent | :thirty_two)
+  evening.end()
+  expect evening.ending == ending
+}
+
+test "leaving him with a plan is as good as agreeing to it" {
+  var evening = after(to_the_saw)
+  evening.end()
+  expect evening.ending == :saw and evening.offers().is_empty()
+}
