@@ -1,6 +1,15 @@
 // Reads one line from the player.
 
-pub type Command = say(Int) | menu | beliefs | why(Text) | look(Text) | goodnight | help | quit
+pub type Command =
+  | say(Int)
+  | menu
+  | beliefs
+  | why(Text)
+  | look(Text)
+  | hint
+  | goodnight
+  | help
+  | quit
 
 pub fn parse(line: Str) -> Command? {
   lowered = line.lower_ascii()
@@ -14,6 +23,7 @@ pub fn parse(line: Str) -> Command? {
     ["why" | "w" | "ask", ..] => :why(subject)
     ["look" | "l" | "examine" | "x", ..] => :look(subject)
     ["goodnight" | "leave"] | ["good", "night"] => :goodnight
+    ["hint"] => :hint
     ["help" | "?"] => :help
     ["quit" | "q" | "exit"] => :quit
     [number] | ["say", number] => :say(try number.to_int())

@@ -3,6 +3,7 @@ import ./basement { Thing }
 import ./beliefs { Belief }
 import ./command
 import ./evening { Evening }
+import ./hints
 import ./narration
 import ./page { Page }
 import ./survey
@@ -21,6 +22,7 @@ const commands: List<(Text, Text)> = [
   ("beliefs", "list what he believes, and how dearly"),
   ("why NAME", "ask about one belief, as in: why tape"),
   ("look THING", "look at something, as in: look door"),
+  ("hint", "get advice from upstairs"),
   ("goodnight", "go home, and let him act on what he now believes"),
   ("quit", "stop playing, with no ending"),
 ]
@@ -50,6 +52,7 @@ pub fn Game.respond(edit self, line: Str) -> Page {
       page.prose("You say that it's getting late. \"Mind the third step,\" says Lyle.")
       @evening.end()
     }
+    some(:hint) => page.prose("Dot's voice comes down the stairs. {hints.next(@evening).words()}")
     some(:help) => add_help(edit page)
     some(:quit) => {
       page.prose("You remember something in the oven.")
@@ -87,7 +90,7 @@ fn Game.add_menu(self, edit page: Page) {
     page.item("{number} {remark.move.label().pad_end(17)}", remark.line)
   }
 
-  page.prose("(Type a number, or: beliefs, why NAME, look, goodnight, help)")
+  page.prose("(Type a number, or: beliefs, why NAME, look, hint, goodnight, help)")
 }
 
 fn Game.look(edit self, edit page: Page, name: Str) {

@@ -1,0 +1,66 @@
+import random
+import ./playing { after, losing_oak_twice }
+import ./script
+
+// Takes her advice until she leaves it to the player.
+fn follow(edit evening: Evening) {
+  loop {
+    match next(evening) {
+      :look(thing) => evening.look(thing)
+      :say(remark) => _ = evening.say(remark)
+      :decide => return
+    }
+  }
+}
+
+fn has_a_plan(evening: Evening) -> Bool {
+  evening.mind.holds_all([:stuck, :dot]) and evening.offers().any(remark => remark.move is :agree)
+}
+
+test "her advice leads to a plan, with his good sense intact" {
+  var evening = Evening()
+  follow(edit evening)
+  expect has_a_plan(evening) and evening.mind.holds_all([:tape, :sums, :eyes, :oak, :neighbor])
+}
+
+test "she doesn't advise a quarrel that she would lose" {
+  var evening = after(losing_oak_twice + ["If anyone can", "top of the stairs"])
+  follow(edit evening)
+  expect has_a_plan(evening)
+}
+
+// A player who says things at random, short of ending the evening. One who never looks around finds
+// no comfort to give, and so does the most damage.
+fn blunder(edit evening: Evening, edit rng: random.Rng, looks: Bool) {
+  if looks and rng.below(4) == 0 { evening.look(Thing.all[rng.below(Thing.all.size)]) }
+  remark = rng.choice(evening.offers()) else return
+  var imagined = copy evening
+  _ = imagined.say(remark)
+  if imagined.ending is none { evening = imagined }
+}
+
+type Turns = Int where 0 <= it <= 60
+
+test "however badly it has gone, he can still be brought to a plan" (
+  seed: u32,
+  turns: Turns,
+  looks: Bool,
+) {
+  var evening = Evening(), rng = random.new(seed)
+  for _ in 0..turns { blunder(edit evening, edit rng, looks) }
+  follow(edit evening)
+  expect has_a_plan(evening)
+}
+
+test "every remark in the script is offered in some evening" {
+  var unsaid = Set.of(script.remarks.map(remark => remark.line)), rng = random.new(1)
+  for round in 0..40 {
+    var evening = Evening()
+    for turn in 0..60 {
+      for remark in evening.offers() { unsaid.swap_remove(remark.line) }
+      blunder(edit evening, edit rng, turn > round)
+    }
+  }
+
+  expect unsaid.keys() == []
+}
