@@ -27,6 +27,17 @@ const commands: List<(Text, Text)> = [
   ("quit", "stop playing, with no ending"),
 ]
 
+const labels: List<(Text, Text)> = [
+  ("follow", "shows him a consequence of what he believes"),
+  (
+    "confront",
+    "lays out a contradiction. He drops the cheapest belief that it rests on, and any conclusion that has no other support",
+  ),
+  ("strengthen", "makes a belief dearer to him"),
+  ("ease", "makes one easier to give up. You'll have to look around first"),
+  ("restore", "gives him a new reason for one that he has dropped"),
+]
+
 pub type Game { evening: Evening, has_quit: Bool = false }
 
 pub fn Game.new() -> Game { Game { evening: Evening() } }
@@ -52,7 +63,10 @@ pub fn Game.respond(edit self, line: Str) -> Page {
       page.prose("You say that it's getting late. \"Mind the third step,\" says Lyle.")
       @evening.end()
     }
-    some(:hint) => page.prose("Dot's voice comes down the stairs. {hints.next(@evening).words()}")
+    some(:hint) => {
+      advice = hints.next(@evening).words(@evening.offers())
+      page.prose("Dot's voice comes down the stairs. {advice}")
+    }
     some(:help) => add_help(edit page)
     some(:quit) => {
       page.prose("You remember something in the oven.")
@@ -120,4 +134,7 @@ fn Game.ask_why(self, edit page: Page, name: Str) {
 fn add_help(edit page: Page) {
   page.prose("Help Lyle face the door. You can type:")
   for (words, meaning) in commands { page.item("  {words.pad_end(12)}", meaning) }
+
+  page.prose("Each thing that you could say is labeled with what it does:")
+  for (label, meaning) in labels { page.item("  {label.pad_end(12)}", meaning) }
 }

@@ -64,11 +64,15 @@ fn prospect(evening: Evening, remark: Remark) -> Prospect {
 
 fn is_theory(belief: Belief) -> Bool { Belief.all.any(each => lyle.theory(each) == belief) }
 
-pub fn Hint.words(self) -> Text {
+// `offers` is the menu that the player has in front of them.
+pub fn Hint.words(self, offers: [Remark]) -> Text {
   match self {
     :look(thing) =>
       "\"You might use your eyes, dear, since somebody should.\" (Try: look {thing.name})"
-    :say(remark) => "\"{nudge(remark)}\" (Try saying: \"{remark.line}\")"
+    :say(remark) => {
+      at = offers.find(remark) else panic("she only suggests what's on offer")
+      "\"{nudge(remark)}\" (Try {at + 1}: \"{remark.line}\")"
+    }
     :decide => "\"It's a plan, I suppose. You can shake on it, or you can give him a reason not to, and he'll go on to the next thing he can spare.\""
   }
 }

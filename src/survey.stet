@@ -19,10 +19,11 @@ pub fn list_beliefs(edit page: Page, mind: Mind) {
 
 fn add_row(edit page: Page, mind: Mind, belief: Belief) {
   worth = "{mind.worth(belief)}".pad_start(4)
-  premises =
-    mind.standing.filter(reason => reason.belief == belief).flat_map(reason => reason.premises)
+  supports = mind.standing
+    .filter(reason => reason.belief == belief and not reason.premises.is_empty())
+    .map(reason => reason.premises.map(premise => premise.name).join(" + "))
 
-  basis = if premises.is_empty() { "" } else { " (from {names(premises)})" }
+  basis = if supports.is_empty() { "" } else { " (from {supports.join(", or ")})" }
   page.item("{worth}  {belief.name.pad_end(10)}", "{belief.statement}{basis}")
 }
 

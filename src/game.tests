@@ -1,0 +1,58 @@
+// Types each line, and returns the answer to the last with its wrapping undone.
+fn answer(lines: [Str]) -> Text {
+  var game = Game(), text = ""
+  for line in lines {
+    text = game.respond(line).lines.join(" ").words().list().join(" ")
+  }
+
+  text
+}
+
+test "a drop shows what was weighed, what fell and what he took up" {
+  told = answer(["1", "1", "1"])
+  expect told.contains("Weighs: tape 7, sums 24, oak 33, wider 68, inches 69, fit 90")
+  expect told.contains("Drops: Tape measures tell the truth. (tape 7)")
+  expect told.contains("With it: I am five foot eleven. (height 38)")
+  expect told.contains("Takes up: Tape measures make things up. (fibs 14)")
+}
+
+test "the list of beliefs tells premises that are all needed from separate reasons" {
+  told = answer(["1", "1", "2", "beliefs"])
+  expect told.contains("wider than the door. (from inches + sums, or eyes)")
+}
+
+test "a number that isn't on the menu says nothing" {
+  number = each("0", "9", "-1", "9223372036854775807", "-9223372036854775808")
+  expect answer([number]).starts_with("That isn't one of")
+  expect answer([number, "say"]) == answer(["say"])
+}
+
+test "he can't be asked about a belief that hasn't come up" {
+  expect answer(["why stuck"]) == answer(["why xyzzy"])
+  expect answer(["1", "1", "1", "why tape"]).starts_with("He has dropped")
+}
+
+test "a hint gives the number to type" {
+  expect answer(["hint"]).contains("(Try 4: \"Tell me again")
+  expect answer(["4"]).starts_with("You say, \"Tell me again")
+}
+
+type Choice = Int where 1 <= it <= 8
+type Input = say(Choice) | why(Belief) | look(Thing) | beliefs | hint | help | noise(Text)
+
+test "any line gets an answer that fits an 80-column terminal" (inputs: List<Input>) {
+  var game = Game()
+  for input in inputs + [Input.noise("goodnight")] {
+    if game.is_over() { break }
+    page = game.respond(match input {
+      :say(number) => "{number}"
+      :why(belief) => "why {belief.name}"
+      :look(thing) => "look {thing.name}"
+      :beliefs | :hint | :help => "{input.name}"
+      :noise(text) => text
+    })
+
+    expect page.lines.any(line => not line.is_blank())
+    expect page.lines.all(line => line.size < 80 and line.bytes.all(byte => byte is ' '..='~'))
+  }
+}
