@@ -51,6 +51,8 @@ pub fn Mind.has_ever_held(self, belief: Belief) -> Bool { backs(@heard, belief) 
 pub fn Mind.worth(self, belief: Belief) -> Int { worth_after(@shifts, belief) }
 
 fn worth_after(shifts: Map<Belief, Int>, belief: Belief) -> Int {
+  claim result == exact_worth(shifts, belief)
+
   belief.worth + (shifts.get(belief) else 0)
 }
 
@@ -71,6 +73,9 @@ pub fn Mind.hear(edit self, reason: Reason) -> List<Revision> {
   } else {
     result.is_empty() and identical(self, old self)
   }
+
+  // It costs him nothing unless it completes a contradiction.
+  claim if is_consistent(old @standing + [reason], @clashes) { result.is_empty() }
 
   if not @accepts(reason) { return [] }
   @heard.push(reason)
@@ -94,6 +99,22 @@ pub fn Mind.lay_out(edit self, clash: Clash) -> List<Revision> {
   settle(edit @standing, @clashes, @shifts)
 }
 
+spec fn is_cheapest(revision: Revision, shifts: Map<Belief, Int>) -> Bool {
+  revision.weighed.has(revision.dropped) and every belief in revision.weighed {
+    exact_worth(shifts, revision.dropped) <= exact_worth(shifts, belief)
+  }
+}
+
+spec fn exact_worth(shifts: Map<Belief, Int>, belief: Belief) -> Int {
+  belief.worth + (shifts.get(belief) else 0)
+}
+
+spec fn is_accounted_for(reason: Reason, standing: [Reason], revisions: [Revision]) -> Bool {
+  standing.has(reason)
+    or (any revision in revisions { revision.dropped == reason.belief })
+    or any premise in reason.premises { not is_backed(standing, premise) }
+}
+
 // One drop may not be enough, since what clashes may have other support.
 fn settle(
   edit standing: List<Reason>,
@@ -105,11 +126,17 @@ fn settle(
   claim every reason in standing { (old standing).has(reason) }
   claim result.is_empty() == is_consistent(old standing, clashes)
   claim if result.is_empty() { standing == old standing }
+  claim every revision in result { is_cheapest(revision, shifts) }
+
+  // Nothing else is lost: only a reason for what he dropped, or one that lacks a premise.
+  claim every reason in old standing { is_accounted_for(reason, standing, result) }
 
   var revisions = List<Revision>()
   while clashes.first_where(clash => backs_all(standing, clash)) is some(clash) {
     invariant is_grounded(standing)
     invariant every reason in standing { (old standing).has(reason) }
+    invariant every revision in revisions { is_cheapest(revision, shifts) }
+    invariant every reason in old standing { is_accounted_for(reason, standing, revisions) }
     invariant if revisions.is_empty() {
       standing == old standing
     } else {
@@ -125,11 +152,7 @@ fn settle(
 fn drop_cheapest(edit standing: List<Reason>, clash: Clash, shifts: Map<Belief, Int>) -> Revision {
   proved require every belief in clash { is_backed(standing, belief) }
   claim result.weighed == support.involved(old standing, clash)
-  claim result.weighed.has(result.dropped)
-  claim every belief in result.weighed {
-    worth_after(shifts, result.dropped) <= worth_after(shifts, belief)
-  }
-
+  claim is_cheapest(result, shifts)
   claim standing == support.surviving(old standing, result.dropped)
 
   weighed = support.involved(standing, clash)
