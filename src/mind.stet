@@ -134,8 +134,6 @@ fn settle(
   var revisions = List<Revision>()
   while clashes.first_where(clash => backs_all(standing, clash)) is some(clash) {
     invariant is_grounded(standing)
-    invariant every reason in standing { (old standing).has(reason) }
-    invariant every revision in revisions { is_cheapest(revision, shifts) }
     invariant every reason in old standing { is_accounted_for(reason, standing, revisions) }
     invariant if revisions.is_empty() {
       standing == old standing

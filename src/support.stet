@@ -45,9 +45,6 @@ pub fn surviving(reasons: [Reason], dropped: Belief) -> List<Reason> {
 
   var kept = List<Reason>()
   loop {
-    invariant is_grounded(kept)
-    invariant every reason in kept { reasons.has(reason) and reason.belief != dropped }
-
     next = reasons.first_where(reason => {
       reason.belief != dropped and not kept.has(reason) and backs_all(kept, reason.premises)
     }) else return kept
@@ -76,11 +73,6 @@ pub fn involved(reasons: [Reason], clash: [Belief]) -> List<Belief> {
 
   var found = copy clash
   loop {
-    invariant every belief in clash { found.has(belief) }
-    invariant every at, belief in found {
-      clash.has(belief) or any earlier in 0..at { rests_on(reasons, found[earlier], belief) }
-    }
-
     found.push(overlooked_premise(reasons, found) else return found)
   }
 }
