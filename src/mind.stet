@@ -76,6 +76,8 @@ pub fn Mind.hear(edit self, reason: Reason) -> List<Revision> {
 
   // It costs him nothing unless it completes a contradiction.
   claim if is_consistent(old @standing + [reason], @clashes) { result.is_empty() }
+  claim every revision in result { is_cheapest(revision, @shifts) }
+  claim every other in old @standing { is_accounted_for(other, @standing, result) }
 
   if not @accepts(reason) { return [] }
   @heard.push(reason)
@@ -94,6 +96,8 @@ pub fn Mind.accepts(self, reason: Reason) -> Bool {
 pub fn Mind.lay_out(edit self, clash: Clash) -> List<Revision> {
   claim @clashes.has(clash)
   claim if not (old self).holds_all(clash) { result.is_empty() and @standing == old @standing }
+  claim every revision in result { is_cheapest(revision, @shifts) }
+  claim every reason in old @standing { is_accounted_for(reason, @standing, result) }
 
   @clashes.push(clash)
   settle(edit @standing, @clashes, @shifts)
