@@ -20,3 +20,18 @@
 5. No two beliefs are ever cherished equally, so I can always tell what he'll drop.
 6. Until the evening is over, I can still get him to face the door, however badly I've argued.
 7. Every ending can be reached, and the one I get fits what he believes.
+
+## Other rules that a player would notice
+- Each remark can be made once, and is offered only while he believes what it relies on.
+- A belief can be strengthened or eased only while he holds it. A new reason also makes it dearer.
+- The first time that he drops tape, sums, eyes or oak, he takes up a theory in its place. The one
+  new reason for that belief is offered once the theory is gone, so a second drop is for good.
+- The last comfort about the fit is offered only after he has dropped something.
+- Dot can be asked to speak only after a second try at an argument has failed. If he then drops
+  "Dot is never wrong", the evening ends at once.
+- Once he faces the door, the belief that he drops next is his plan. A new reason for it moves him
+  on to the next cheapest.
+- The wall and the lake each have a gentler ending if that belief was eased first. If he opens the
+  wall while he doubts tape or sums, the hole is too small.
+- `quit`, or the end of the input, stops the game with no ending and exit code 0. Input that can't be
+  read, or any argument but `--help`, exits with 2.
