@@ -1,6 +1,7 @@
 // When the evening is over, Lyle acts on whatever he believes.
 import ./beliefs { Belief }
 import ./mind { Mind }
+import ./support { is_backed }
 
 pub table Ending | title: Str {
   somehow        | "Somehow"
@@ -18,10 +19,40 @@ pub table Ending | title: Str {
   best_room      | "The Best Room in the House"
 }
 
+// What each ending's story takes for granted about him.
+pub spec fn fits(ending: Ending, mind: Mind, eased: Set<Belief>) -> Bool {
+  is_in_denial = believes(mind, :dot) and believes(mind, :fit)
+  faces_door = believes(mind, :dot) and not believes(mind, :fit)
+  has_some_sense = believes(mind, :tape) or believes(mind, :eyes) or believes(mind, :neighbor)
+  opens_wall = faces_door and not believes(mind, :wall)
+  can_measure = believes(mind, :tape) and believes(mind, :sums)
+  stays_ashore = faces_door and not believes(mind, :float)
+  match ending {
+    :somehow => is_in_denial and not believes(mind, :cat) and has_some_sense
+    :consistent => is_in_denial and not believes(mind, :cat) and not has_some_sense
+    :winch => is_in_denial and believes(mind, :cat)
+    :cot => not believes(mind, :dot)
+    :thirty_two => faces_door
+      and every way in [Belief.dry, :house, :whole, :wall, :float] { believes(mind, way) }
+    :flood => faces_door and not believes(mind, :dry)
+    :jacks => faces_door and not believes(mind, :house)
+    :saw => faces_door and not believes(mind, :whole)
+    :by_eye => opens_wall and not can_measure
+    :blocks => opens_wall and can_measure and not eased.has(:wall)
+    :boat_door => opens_wall and can_measure and eased.has(:wall)
+    :tarp => stays_ashore and not eased.has(:float)
+    :best_room => stays_ashore and eased.has(:float)
+  }
+}
+
+spec fn believes(mind: Mind, belief: Belief) -> Bool { is_backed(mind.standing, belief) }
+
 const good_sense: List<Belief> = [:tape, :eyes, :neighbor]
 
 // `eased` has the beliefs that the player has made easier to give up.
 pub fn choose(mind: Mind, eased: Set<Belief>) -> Ending {
+  claim fits(result, mind, eased)
+
   // He never sets out to do what he still believes that he mustn't.
   claim if result is :by_eye | :blocks | :boat_door { not mind.holds(:wall) }
   claim if result is :tarp | :best_room { not mind.holds(:float) }

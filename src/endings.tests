@@ -37,3 +37,27 @@ test "leaving him with a plan is as good as agreeing to it" {
   evening.end()
   expect evening.ending == :saw and evening.offers().is_empty()
 }
+
+fn ending_after(phrases: [Str]) -> Ending? {
+  var evening = after(phrases)
+  evening.end()
+  evening.ending
+}
+
+test "doubting arithmetic spoils the hole in the wall, even if he trusts his tape" {
+  doubting_sums: List<Str> = ["carpet", "put a tape", "Which is more"] + to_the_wall
+  expect after(doubting_sums).mind.holds(:tape) and ending_after(doubting_sums) == :by_eye
+}
+
+test "any one shred of good sense keeps him off the county board" {
+  (kept, arguments) = each(
+    (Belief.tape, ["Take it from me", "furnace"][..]),
+    (Belief.eyes, ["Take it from me", "put a tape", "Which is more"][..]),
+    (Belief.neighbor, ["furnace", "put a tape", "Which is more"][..]),
+  )
+
+  phrases = arguments + ["Pick two"]
+  mind = after(phrases).mind
+  expect [Belief.tape, :eyes, :neighbor].filter(belief => mind.holds(belief)) == [kept]
+  expect ending_after(phrases) == :somehow
+}
