@@ -78,6 +78,10 @@ pub fn Mind.hear(edit self, reason: Reason) -> List<Revision> {
   claim if is_consistent(old @standing + [reason], @clashes) { result.is_empty() }
   claim every revision in result { is_cheapest(revision, @shifts) }
   claim every other in old @standing { is_accounted_for(other, @standing, result) }
+  claim every revision in result { weighs_a_clash(revision, @clashes) }
+  claim if (old self).accepts(reason) {
+    names_the_losses(result, old @standing + [reason], @standing)
+  }
 
   if not @accepts(reason) { return [] }
   @heard.push(reason)
@@ -98,6 +102,8 @@ pub fn Mind.lay_out(edit self, clash: Clash) -> List<Revision> {
   claim if not (old self).holds_all(clash) { result.is_empty() and @standing == old @standing }
   claim every revision in result { is_cheapest(revision, @shifts) }
   claim every reason in old @standing { is_accounted_for(reason, @standing, result) }
+  claim every revision in result { weighs_a_clash(revision, @clashes) }
+  claim names_the_losses(result, old @standing, @standing)
 
   @clashes.push(clash)
   settle(edit @standing, @clashes, @shifts)
@@ -119,6 +125,20 @@ spec fn is_accounted_for(reason: Reason, standing: [Reason], revisions: [Revisio
     or any premise in reason.premises { not is_backed(standing, premise) }
 }
 
+spec fn weighs_a_clash(revision: Revision, clashes: [Clash]) -> Bool {
+  any clash in clashes {
+    every belief in clash { revision.weighed.has(belief) }
+  }
+}
+
+// The revisions name every belief that he has lost, and no other.
+pub spec fn names_the_losses(revisions: [Revision], before: [Reason], after: [Reason]) -> Bool {
+  every belief: Belief {
+    (is_backed(before, belief) and not is_backed(after, belief))
+      == any revision in revisions { revision.dropped == belief or revision.fallen.has(belief) }
+  }
+}
+
 // One drop may not be enough, since what clashes may have other support.
 fn settle(
   edit standing: List<Reason>,
@@ -131,6 +151,11 @@ fn settle(
   claim result.is_empty() == is_consistent(old standing, clashes)
   claim if result.is_empty() { standing == old standing }
   claim every revision in result { is_cheapest(revision, shifts) }
+  claim every revision in result { weighs_a_clash(revision, clashes) }
+  claim names_the_losses(result, old standing, standing)
+
+  // Each drop is over a contradiction that has been laid out.
+  claim before drop_cheapest(_, clash, _) { clashes.has(clash) }
 
   // Nothing else is lost: only a reason for what he dropped, or one that lacks a premise.
   claim every reason in old standing { is_accounted_for(reason, standing, result) }
@@ -138,6 +163,9 @@ fn settle(
   var revisions = List<Revision>()
   while clashes.first_where(clash => backs_all(standing, clash)) is some(clash) {
     invariant is_grounded(standing)
+    invariant every reason in standing { (old standing).has(reason) }
+    invariant names_the_losses(revisions, old standing, standing)
+    invariant every revision in revisions { weighs_a_clash(revision, clashes) }
     invariant every reason in old standing { is_accounted_for(reason, standing, revisions) }
     invariant if revisions.is_empty() {
       standing == old standing
@@ -152,17 +180,42 @@ fn settle(
 }
 
 fn drop_cheapest(edit standing: List<Reason>, clash: Clash, shifts: Map<Belief, Int>) -> Revision {
+  proved require is_grounded(standing)
   proved require every belief in clash { is_backed(standing, belief) }
   claim result.weighed == support.involved(old standing, clash)
   claim is_cheapest(result, shifts)
   claim standing == support.surviving(old standing, result.dropped)
+  claim is_backed(old standing, result.dropped)
+  claim every belief: Belief {
+    result.fallen.has(belief)
+      == (belief != result.dropped
+        and is_backed(old standing, belief)
+        and not is_backed(standing, belief))
+  }
+
+  claim every belief: Belief {
+    result.spared.has(belief)
+      == (is_backed(standing, belief)
+        and any reason in old standing { reason.belief == belief and not standing.has(reason) })
+  }
 
   weighed = support.involved(standing, clash)
   dropped = weighed.min_by(belief => worth_after(shifts, belief)) else panic("a clash isn't empty")
   kept = support.surviving(standing, dropped)
 
   var fallen = List<Belief>(), spared = List<Belief>()
-  for reason in standing {
+  for at, reason in standing {
+    invariant every belief: Belief {
+      fallen.has(belief)
+        == (belief != dropped and is_backed(standing[..at], belief) and not is_backed(kept, belief))
+    }
+
+    invariant every belief: Belief {
+      spared.has(belief)
+        == (is_backed(kept, belief)
+          and any lost in standing[..at] { lost.belief == belief and not kept.has(lost) })
+    }
+
     if reason.belief == dropped or kept.has(reason) { continue }
     edit group = if backs(kept, reason.belief) { spared } else { fallen }
     group.push_unique(reason.belief)
