@@ -36,3 +36,23 @@ pub table Belief | worth: Int | statement: Str {
   // What he is left with when he faces the door.
   stuck          | 98         | "She is not going out that door."
 }
+
+// There are only so many beliefs, which is why each of his trains of thought comes to an end.
+pub proof fn one_fewer(was: fn(Belief) -> Bool, now: fn(Belief) -> Bool, gone: Belief) {
+  require was(gone) and not now(gone), every belief: Belief { was(belief) or not now(belief) }
+  claim Belief.all.count(now) < Belief.all.count(was)
+
+  prove Belief.all.has(gone)
+
+  fewer_of(Belief.all, was, now)
+}
+
+proof fn fewer_of(beliefs: [Belief], was: fn(Belief) -> Bool, now: fn(Belief) -> Bool) {
+  require every belief in beliefs { was(belief) or not now(belief) }
+  claim beliefs.count(now) <= beliefs.count(was)
+  claim if any belief in beliefs { was(belief) and not now(belief) } {
+    beliefs.count(now) < beliefs.count(was)
+  }
+
+  if beliefs.size > 0 { fewer_of(beliefs[..beliefs.size - 1], was, now) }
+}

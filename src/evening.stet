@@ -58,6 +58,7 @@ pub fn Evening.look(edit self, thing: Thing) { @seen.add(thing) }
 // Returns what he gave up, in order.
 pub fn Evening.say(edit self, remark: Remark) -> List<Sacrifice> {
   require @can_say(remark)
+  claim terminates
 
   @said.add(remark.line)
   if remark.move.shift() is some((belief, amount)) { @mind.shift(belief, amount) }
@@ -80,13 +81,35 @@ pub fn Evening.end(edit self) { @ending = endings.choose(@mind, @eased) }
 // The first time that he gives a belief up, he may find a theory to put in its place. That's a
 // reason like any other, so it could cost him something more.
 fn Evening.rationalize(edit self, revision: Revision) -> List<Sacrifice> {
+  decreases never_given_up(@sacrificed)
+  claim every belief in old @sacrificed { @sacrificed.has(belief) }
+
   is_repeat = not @sacrificed.add(revision.dropped)
   theory = if is_repeat { none } else { lyle.theory(revision.dropped) }
   var sacrifices: List<Sacrifice> = [Sacrifice { revision, is_repeat, theory }]
   if theory is some(belief) {
     reason = Reason { belief, grounds: "it came to him when he dropped {revision.dropped.name}" }
-    for further in @mind.hear(reason) { sacrifices += @rationalize(further) }
+    for further in @mind.hear(reason) {
+      invariant @sacrificed.has(revision.dropped)
+      invariant every each in old @sacrificed { @sacrificed.has(each) }
+
+      proof fewer_left(old @sacrificed, @sacrificed, revision.dropped)
+      sacrifices += @rationalize(further)
+    }
   }
 
   sacrifices
+}
+
+spec fn never_given_up(sacrificed: Set<Belief>) -> Int {
+  claim result >= 0
+
+  Belief.all.count(belief => not sacrificed.has(belief))
+}
+
+proof fn fewer_left(before: Set<Belief>, after: Set<Belief>, gone: Belief) {
+  require after.has(gone) and not before.has(gone), every belief in before { after.has(belief) }
+  claim never_given_up(after) < never_given_up(before)
+
+  beliefs.one_fewer(belief => not before.has(belief), belief => not after.has(belief), gone)
 }

@@ -146,6 +146,7 @@ fn settle(
   shifts: Map<Belief, Int>,
 ) -> List<Revision> {
   proved require is_grounded(standing)
+  claim terminates
   claim is_grounded(standing) and is_consistent(standing, clashes)
   claim every reason in standing { (old standing).has(reason) }
   claim result.is_empty() == is_consistent(old standing, clashes)
@@ -162,6 +163,7 @@ fn settle(
 
   var revisions = List<Revision>()
   while clashes.first_where(clash => backs_all(standing, clash)) is some(clash) {
+    decreases Belief.all.count(belief => is_backed(standing, belief))
     invariant is_grounded(standing)
     invariant every reason in standing { (old standing).has(reason) }
     invariant names_the_losses(revisions, old standing, standing)
@@ -173,7 +175,14 @@ fn settle(
       not is_consistent(old standing, clashes)
     }
 
-    revisions.push(drop_cheapest(edit standing, clash, shifts))
+    spec before = standing
+    revision = drop_cheapest(edit standing, clash, shifts)
+    proof beliefs.one_fewer(
+      belief => is_backed(before, belief),
+      belief => is_backed(standing, belief),
+      revision.dropped,
+    )
+    revisions.push(revision)
   }
 
   revisions

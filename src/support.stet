@@ -33,6 +33,7 @@ pub fn backs_all(reasons: [Reason], beliefs: [Belief]) -> Bool {
 // Returns the reasons that still stand once `dropped` is given up. It builds them again from the
 // ground, since striking out the unsupported ones would leave a circle of beliefs standing.
 pub fn surviving(reasons: [Reason], dropped: Belief) -> List<Reason> {
+  claim terminates
   claim is_grounded(result)
   claim every reason in result { reasons.has(reason) and reason.belief != dropped }
 
@@ -45,6 +46,8 @@ pub fn surviving(reasons: [Reason], dropped: Belief) -> List<Reason> {
 
   var kept = List<Reason>()
   loop {
+    decreases reasons.count(reason => not kept.has(reason))
+
     next = reasons.first_where(reason => {
       reason.belief != dropped and not kept.has(reason) and backs_all(kept, reason.premises)
     }) else return kept
@@ -59,6 +62,7 @@ pub spec fn rests_on(reasons: [Reason], belief: Belief, premise: Belief) -> Bool
 
 // Returns the clashing beliefs and all that they rest on, directly or not.
 pub fn involved(reasons: [Reason], clash: [Belief]) -> List<Belief> {
+  claim terminates
   claim every belief in clash { result.has(belief) }
   claim every reason in reasons {
     if result.has(reason.belief) {
@@ -73,7 +77,16 @@ pub fn involved(reasons: [Reason], clash: [Belief]) -> List<Belief> {
 
   var found = copy clash
   loop {
-    found.push(overlooked_premise(reasons, found) else return found)
+    decreases Belief.all.count(belief => not found.has(belief))
+
+    premise = overlooked_premise(reasons, found) else return found
+    spec before = found
+    found.push(premise)
+    proof beliefs.one_fewer(
+      belief => not before.has(belief),
+      belief => not found.has(belief),
+      premise,
+    )
   }
 }
 
