@@ -3,10 +3,10 @@ import ./basement { Thing }
 import ./beliefs { Belief }
 import ./endings { Ending }
 import ./lyle
-import ./mind { Mind, Revision }
+import ./mind { Mind, Revision, forgets_nothing, gains_only_new_reasons }
 import ./remark { Move, Need, Remark }
 import ./script
-import ./support { Reason }
+import ./support { Reason, is_backed }
 
 pub type Evening {
   pub readonly mind: Mind,
@@ -16,6 +16,14 @@ pub type Evening {
   eased: Set<Belief> = Set(),
   sacrificed: Set<Belief> = Set(),
 }
+  claim if @ending is some(ending) { endings.fits(ending, @mind, @eased) }
+  claim every method { forgets_nothing(old @mind, @mind) }
+  claim every method { gains_only_new_reasons(old @mind, @mind) }
+  claim every method {
+    // A remark that has been made stays made.
+    every line in old @said { @said.has(line) }
+  }
+  claim every method { old @ending is none or identical(@mind, old @mind) }
 
 // One belief given up, and what he took up in its place.
 pub data Sacrifice { revision: Revision, is_repeat: Bool, theory: Belief? }
@@ -53,12 +61,48 @@ fn Evening.meets(self, need: Need) -> Bool {
   }
 }
 
-pub fn Evening.look(edit self, thing: Thing) { @seen.add(thing) }
+pub fn Evening.look(edit self, thing: Thing) {
+  claim identical(self, Evening { ..old self, seen: @seen })
+  claim every other: Thing {
+    @seen.has(other) == (other == thing or (old @seen).has(other))
+  }
+
+  @seen.add(thing)
+}
 
 // Returns what he gave up, in order.
 pub fn Evening.say(edit self, remark: Remark) -> List<Sacrifice> {
   require @can_say(remark)
   claim terminates
+  claim @said.has(remark.line) and not (old @said).has(remark.line)
+  claim (@ending is not none) == (remark.move is :agree or not is_backed(@mind.standing, :dot))
+
+  // A contradiction always costs him something, and all that he loses is in the result.
+  claim every sacrifice in result { @mind.stands_by(sacrifice.revision) }
+  claim reports_losses(result, old @mind, @mind)
+  claim if remark.move is :contradiction(clash) {
+    @mind.clashes.has(clash) and not result.is_empty()
+  }
+
+  // He takes in the remark and his own theories, and nothing else.
+  claim if remark.move is :consequence(reason) | :new_reason(reason, _) { @mind.heard.has(reason) }
+  claim every clash in @mind.clashes {
+    (old @mind).clashes.has(clash)
+      or (remark.move is :contradiction(laid_out) and laid_out == clash)
+  }
+
+  claim every reason in @mind.standing {
+    (old @mind).standing.has(reason) or remark.move.gives(reason) or takes_up(result, reason.belief)
+  }
+
+  // Only the belief that it's about gets dearer or cheaper.
+  claim every belief: Belief {
+    @mind.exact_worth(belief) == (old @mind).exact_worth(belief) + remark.move.change_in(belief)
+  }
+
+  claim every belief: Belief {
+    @eased.has(belief) == ((old @eased).has(belief) or remark.move.change_in(belief) < 0)
+  }
 
   @said.add(remark.line)
   if remark.move.shift() is some((belief, amount)) { @mind.shift(belief, amount) }
@@ -69,36 +113,77 @@ pub fn Evening.say(edit self, remark: Remark) -> List<Sacrifice> {
     :strengthen(_, _) | :ease(_, _) | :agree => []
   }
 
-  sacrifices = revisions.flat_map(revision => @rationalize(revision))
+  sacrifices = @rationalize(revisions)
 
   // There's no more talking once he has doubted Dot to her face.
   if remark.move is :agree or not @mind.holds(:dot) { @end() }
   sacrifices
 }
 
-pub fn Evening.end(edit self) { @ending = endings.choose(@mind, @eased) }
+pub fn Evening.end(edit self) {
+  claim @ending is not none and identical(self, Evening { ..old self, ending: @ending })
+
+  @ending = endings.choose(@mind, @eased)
+}
 
 // The first time that he gives a belief up, he may find a theory to put in its place. That's a
 // reason like any other, so it could cost him something more.
-fn Evening.rationalize(edit self, revision: Revision) -> List<Sacrifice> {
+fn Evening.rationalize(edit self, revisions: [Revision]) -> List<Sacrifice> {
+  proved require @ending is none and every revision in revisions { @mind.stands_by(revision) }
   decreases never_given_up(@sacrificed)
+  claim @ending is none and identical(@eased, old @eased) and identical(@said, old @said)
   claim every belief in old @sacrificed { @sacrificed.has(belief) }
+  claim @mind.clashes == (old @mind).clashes
+  claim every belief: Belief { @mind.exact_worth(belief) == (old @mind).exact_worth(belief) }
+  claim every revision in revisions { reports(result, revision) }
+  claim every sacrifice in result { @mind.stands_by(sacrifice.revision) }
+  claim reports_losses(result, old @mind, @mind)
+  claim every reason in @mind.standing {
+    (old @mind).standing.has(reason) or takes_up(result, reason.belief)
+  }
 
-  is_repeat = not @sacrificed.add(revision.dropped)
-  theory = if is_repeat { none } else { lyle.theory(revision.dropped) }
-  var sacrifices: List<Sacrifice> = [Sacrifice { revision, is_repeat, theory }]
-  if theory is some(belief) {
-    reason = Reason { belief, grounds: "it came to him when he dropped {revision.dropped.name}" }
-    for further in @mind.hear(reason) {
-      invariant @sacrificed.has(revision.dropped)
-      invariant every each in old @sacrificed { @sacrificed.has(each) }
+  var sacrifices = List<Sacrifice>()
+  for at, revision in revisions {
+    invariant every belief in old @sacrificed { @sacrificed.has(belief) }
+    invariant every earlier in revisions[..at] { reports(sacrifices, earlier) }
+    invariant every sacrifice in sacrifices { @mind.stands_by(sacrifice.revision) }
+    invariant every each in revisions { @mind.stands_by(each) }
+    invariant reports_losses(sacrifices, old @mind, @mind)
+    invariant every reason in @mind.standing {
+      (old @mind).standing.has(reason) or takes_up(sacrifices, reason.belief)
+    }
 
+    is_repeat = not @sacrificed.add(revision.dropped)
+    theory = if is_repeat { none } else { lyle.theory(revision.dropped) }
+    sacrifices.push(Sacrifice { revision, is_repeat, theory })
+    if theory is some(belief) {
+      reason = Reason { belief, grounds: "it came to him when he dropped {revision.dropped.name}" }
+      further = @mind.hear(reason)
       proof fewer_left(old @sacrificed, @sacrificed, revision.dropped)
       sacrifices += @rationalize(further)
     }
   }
 
   sacrifices
+}
+
+spec fn reports(sacrifices: [Sacrifice], revision: Revision) -> Bool {
+  any sacrifice in sacrifices { sacrifice.revision == revision }
+}
+
+// Each belief that he has lost was dropped in one of the sacrifices, or fell with it.
+spec fn reports_losses(sacrifices: [Sacrifice], before: Mind, after: Mind) -> Bool {
+  every belief: Belief {
+    if is_backed(before.standing, belief) and not is_backed(after.standing, belief) {
+      any sacrifice in sacrifices {
+        sacrifice.revision.dropped == belief or sacrifice.revision.fallen.has(belief)
+      }
+    }
+  }
+}
+
+spec fn takes_up(sacrifices: [Sacrifice], belief: Belief) -> Bool {
+  any sacrifice in sacrifices { sacrifice.theory == belief }
 }
 
 spec fn never_given_up(sacrificed: Set<Belief>) -> Int {

@@ -4,6 +4,7 @@ import ./beliefs { Belief }
 import ./command
 import ./evening { Evening }
 import ./hints
+import ./mind { forgets_nothing, gains_only_new_reasons }
 import ./narration
 import ./page { Page }
 import ./survey
@@ -39,6 +40,8 @@ const labels: List<(Text, Text)> = [
 ]
 
 pub type Game { evening: Evening, has_quit: Bool = false }
+  claim every method { forgets_nothing((old @evening).mind, @evening.mind) }
+  claim every method { gains_only_new_reasons((old @evening).mind, @evening.mind) }
 
 pub fn Game.new() -> Game { Game { evening: Evening() } }
 
@@ -52,6 +55,9 @@ pub fn Game.opening(self) -> Page {
 }
 
 pub fn Game.respond(edit self, line: Str) -> Page {
+  // Only a number changes his mind, so the player can ask and look as much as they like.
+  claim command.parse(line) is some(:say(_)) or identical(@evening.mind, (old @evening).mind)
+
   var page = Page()
   match command.parse(line) {
     some(:say(number)) => @say(edit page, number)

@@ -25,14 +25,17 @@ pub type Mind {
   claim is_consistent(@standing, @clashes)
   claim is_grounded(@standing)
   claim every reason in @standing { @heard.has(reason) }
-  claim every method {
-    // He forgets no contradiction and no reason.
-    (old @clashes).is_prefix_of(@clashes) and (old @heard).is_prefix_of(@heard)
-  }
-  claim every method {
-    // What he didn't believe, he believes only for a reason that he hadn't heard.
-    every reason in @standing { (old @standing).has(reason) or not (old @heard).has(reason) }
-  }
+  claim every method { forgets_nothing(old self, self) }
+  claim every method { gains_only_new_reasons(old self, self) }
+
+pub spec fn forgets_nothing(before: Mind, after: Mind) -> Bool {
+  before.clashes.is_prefix_of(after.clashes) and before.heard.is_prefix_of(after.heard)
+}
+
+// What he didn't believe, he believes only for a reason that he hadn't heard.
+pub spec fn gains_only_new_reasons(before: Mind, after: Mind) -> Bool {
+  every reason in after.standing { before.standing.has(reason) or not before.heard.has(reason) }
+}
 
 spec fn is_consistent(standing: [Reason], clashes: [Clash]) -> Bool {
   every clash in clashes {
@@ -48,7 +51,13 @@ pub fn Mind.holds_all(self, beliefs: [Belief]) -> Bool { backs_all(@standing, be
 
 pub fn Mind.has_ever_held(self, belief: Belief) -> Bool { backs(@heard, belief) }
 
-pub fn Mind.worth(self, belief: Belief) -> Int { worth_after(@shifts, belief) }
+pub fn Mind.worth(self, belief: Belief) -> Int {
+  claim result == @exact_worth(belief)
+
+  worth_after(@shifts, belief)
+}
+
+pub spec fn Mind.exact_worth(self, belief: Belief) -> Int { exact_worth(@shifts, belief) }
 
 fn worth_after(shifts: Map<Belief, Int>, belief: Belief) -> Int {
   claim result == exact_worth(shifts, belief)
@@ -58,8 +67,11 @@ fn worth_after(shifts: Map<Belief, Int>, belief: Belief) -> Int {
 
 // Makes a belief dearer, or with a negative amount, easier to give up.
 pub fn Mind.shift(edit self, belief: Belief, amount: Int) {
-  claim @worth(belief) == (old self).worth(belief) + amount
-  claim every other: Belief { other == belief or @worth(other) == (old self).worth(other) }
+  claim @exact_worth(belief) == (old self).exact_worth(belief) + amount
+  claim every other: Belief {
+    other == belief or @exact_worth(other) == (old self).exact_worth(other)
+  }
+
   claim @standing == old @standing
 
   @shifts.get_or_insert(belief, 0) += amount
@@ -73,6 +85,8 @@ pub fn Mind.hear(edit self, reason: Reason) -> List<Revision> {
   } else {
     result.is_empty() and identical(self, old self)
   }
+
+  claim every other in @standing { other == reason or (old @standing).has(other) }
 
   // It costs him nothing unless it completes a contradiction.
   claim if is_consistent(old @standing + [reason], @clashes) { result.is_empty() }
@@ -107,6 +121,11 @@ pub fn Mind.lay_out(edit self, clash: Clash) -> List<Revision> {
 
   @clashes.push(clash)
   settle(edit @standing, @clashes, @shifts)
+}
+
+// It was the cheapest belief that he weighed, over a contradiction that he knows of.
+pub spec fn Mind.stands_by(self, revision: Revision) -> Bool {
+  is_cheapest(revision, @shifts) and weighs_a_clash(revision, @clashes)
 }
 
 spec fn is_cheapest(revision: Revision, shifts: Map<Belief, Int>) -> Bool {

@@ -45,3 +45,20 @@ pub fn Move.shift(self) -> (Belief, Int)? {
     :consequence(_) | :contradiction(_) | :agree => none
   }
 }
+
+// What the move is meant to do to a belief's worth.
+pub spec fn Move.change_in(self, belief: Belief) -> Int {
+  match self {
+    :strengthen(dearer, amount) if dearer == belief => amount
+    :new_reason(reason, amount) if reason.belief == belief => amount
+    :ease(cheaper, amount) if cheaper == belief => -amount
+    else => 0
+  }
+}
+
+pub spec fn Move.gives(self, reason: Reason) -> Bool {
+  match self {
+    :consequence(given) | :new_reason(given, _) => given == reason
+    else => false
+  }
+}
