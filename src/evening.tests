@@ -50,6 +50,23 @@ test "a theory falls to its own consequence, which makes way for a new reason" {
   for belief in [Belief.fibs, :crooked, :inches, :height] { expect not evening.mind.holds(belief) }
 }
 
+test "arithmetic, his eyes and oak also wait for their theory to go" {
+  (doubting, consequence, clash, new_reason) = each(
+    (
+      ["carpet", "put a tape", "Which is more", "Pick two"][..],
+      "six pounds two",
+      "call Ray",
+      "three ounces",
+    ),
+    (["furnace", "Pick two"][..], "which floor", "lighting", "Lutherans"),
+    (["butter", "furnace", "Pick two"][..], "duck", "she's soft", "mallet"),
+  )
+
+  expect not is_offered(after(doubting), new_reason)
+  expect not is_offered(after(doubting + [consequence]), new_reason)
+  expect is_offered(after(doubting + [consequence, clash]), new_reason)
+}
+
 test "a belief that he gives up twice doesn't bring its theory back" {
   evening = after(doubting_tape + redeeming_tape + ["Halvorsen", "Measure twice", "centimeters"])
   expect not evening.mind.holds(:tape) and not evening.mind.holds(:fibs)

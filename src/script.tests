@@ -1,0 +1,70 @@
+// The rules in NOTES.md that the script has to keep. These look at every remark, so they hold of
+// any evening.
+import ./beliefs { Belief }
+import ./lyle
+import ./support { Reason }
+
+const replacements: List<(Belief, Belief)> = [
+  (:tape, :fibs),
+  (:sums, :opinion),
+  (:eyes, :gloom),
+  (:oak, :cat),
+]
+
+fn reason_given(remark: Remark) -> Reason? {
+  match remark.move {
+    :consequence(reason) | :new_reason(reason, _) => reason
+    :contradiction(_) | :strengthen(_, _) | :ease(_, _) | :agree => none
+  }
+}
+
+fn arguing_for(belief: Belief) -> List<Remark> {
+  remarks.filter(remark => reason_given(remark)?.belief == belief)
+}
+
+test "four beliefs have a theory to replace them, and the fit has the truth" {
+  found = Belief.all.filter_map(belief => lyle.theory(belief).map(theory => (belief, theory)))
+  expect Set.of(found) == Set.of(replacements + [(Belief.fit, Belief.stuck)])
+}
+
+test "the one new reason for a belief waits until its theory is gone, for good" {
+  for (belief, theory) in replacements {
+    [remark] = arguing_for(belief) else panic("expected one reason for {belief.name}")
+    expect remark.move is :new_reason(_, _) and remark.needs.has(:has_dropped(theory))
+    expect arguing_for(theory).is_empty()
+  }
+}
+
+test "nothing talks him back into the fit" { expect arguing_for(:fit).is_empty() }
+
+test "a conclusion has premises, so that it can fall" {
+  for remark in remarks {
+    if remark.move is :consequence(reason) { expect not reason.premises.is_empty() }
+  }
+}
+
+test "no reason is given twice, or is one that he starts with" {
+  reasons = lyle.first_mind().heard + remarks.filter_map(remark => reason_given(remark))
+  expect Set.of(reasons.map(reason => (reason.belief, reason.grounds))).size == reasons.size
+}
+
+test "easing takes looking around, and only the last comfort takes a dropped belief" {
+  for remark in remarks {
+    if remark.move is :ease(_, _) { expect remark.needs.any(need => need is :has_seen(_)) }
+  }
+
+  comforts = remarks.filter(remark => remark.move is :ease(:fit, _))
+  expect comforts.map(remark => remark.needs.has(:has_dodged)) == [false, false, true]
+}
+
+test "Dot is asked only after a second try, and a second try comes only after the first" {
+  [asking] = arguing_for(:verdict) else panic("expected one way to ask Dot")
+  [:has_spent_any(second_tries), :believes(:fit)] = asking.needs else panic("she has other needs")
+  expect second_tries.map(reason => reason.belief) == [:inches, :wider, :wider, :oak]
+  for second in second_tries {
+    [remark] = remarks.filter(each => reason_given(each) == second) else panic("nobody says it")
+    if remark.move is :new_reason(_, _) { continue }
+    [:has_spent_any([first]), ..] = remark.needs else panic("it can be said at once")
+    expect first.belief == second.belief and first.premises == second.premises and first != second
+  }
+}
