@@ -1,3 +1,5 @@
+import ./model { Drop, Model }
+
 fn because(belief: Belief, premises: [Belief] = [], grounds: Str = "a test") -> Reason {
   Reason { belief, grounds, premises }
 }
@@ -52,8 +54,7 @@ test "he resolves a contradiction that returns, without being shown it again" {
   expect dropped(mind.hear(because(:wider, [:eyes]))) == [:eyes]
 }
 
-// The rest is a model, written from the spec's words. It uses five beliefs, so that random steps
-// often meet.
+// The comparison with the model uses five beliefs, so that random steps often meet.
 type Topic = Int where 0 <= it < 5
 
 type Step =
@@ -62,45 +63,13 @@ type Step =
   | confront(Topic, Topic)
   | shift(Topic, i8)
 
-data Model {
-  arguments: List<Reason> = [],
-  spent: List<Reason> = [],
-  clashes: List<List<Belief>> = [],
-  worths: List<Int> = Belief.all.map(belief => belief.worth),
-}
-
-fn Model.believed(self) -> Set<Belief> {
-  var believed = Set<Belief>()
-  for _ in @arguments {
-    for argument in @arguments {
-      if argument.premises.all(premise => believed.has(premise)) { believed.add(argument.belief) }
-    }
+fn as_drop(revision: Revision) -> Drop {
+  Drop {
+    involved: Set.of(revision.weighed),
+    dropped: revision.dropped,
+    fallen: Set.of(revision.fallen),
+    spared: Set.of(revision.spared),
   }
-
-  believed
-}
-
-fn Model.argue(edit self, argument: Reason) {
-  is_new = not @arguments.has(argument) and not @spent.has(argument)
-  if is_new and @believed().has_all(Set.of(argument.premises)) { @arguments.push(argument) }
-}
-
-fn Model.resolve(edit self) -> List<Belief> {
-  clash = @clashes.first_where(each => @believed().has_all(Set.of(each))) else return []
-  var involved = Set.of(clash)
-  for _ in @arguments {
-    for argument in @arguments {
-      if involved.has(argument.belief) { involved.extend(argument.premises) }
-    }
-  }
-
-  cheapest = involved.keys().sorted_by(belief => @worths[Int(belief)])[0]
-  before = copy @arguments
-  @arguments.retain(argument => argument.belief != cheapest)
-  left = @believed()
-  @arguments.retain(argument => left.has_all(Set.of(argument.premises)))
-  @spent += before.filter(argument => not @arguments.has(argument))
-  [cheapest] + @resolve()
 }
 
 test "a mind agrees with the model" (steps: List<Step>) {
@@ -131,7 +100,7 @@ test "a mind agrees with the model" (steps: List<Step>) {
       }
     }
 
-    expect dropped(revisions) == model.resolve()
+    expect revisions.map(revision => as_drop(revision)) == model.resolve()
     expect Set.of(all.filter(belief => mind.holds(belief))) == model.believed()
   }
 }
