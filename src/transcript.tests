@@ -1,0 +1,169 @@
+// Plays whole games by typing lines, and compares each page with what the model says happened.
+import random
+import ./basement { Thing }
+import ./beliefs { Belief }
+import ./endings { Ending }
+import ./game { Game }
+import ./lyle
+import ./model_evening { ModelEvening, Turn }
+import ./page { Page }
+import ./remark { Remark }
+import ./script
+
+// Undoes the wrapping and the padding.
+fn squeezed(lines: [Text]) -> Text { lines.join(" ").words().list().join(" ") }
+
+// Returns each block of notes in the margin. Its notes are sorted, since no rule orders them.
+fn margins(page: Page) -> List<List<Text>> {
+  page.lines
+    .split_where(line => line.is_empty())
+    .filter(block => block.first() is some(line) and line.starts_with("  | "))
+    .map(block => {
+      squeezed(block).split('|').list()[1..].map(note => "{note.trim()}").sorted()
+    })
+}
+
+fn note(model: ModelEvening, label: Str, belief: Belief) -> Text {
+  "{label}: {belief.statement} ({belief.name} {model.worth(belief)})"
+}
+
+fn expected_margins(model: ModelEvening, remark: Remark, turns: [Turn]) -> List<List<Text>> {
+  var blocks: List<List<Text>> = match remark.move {
+    :consequence(reason) => [[note(model, "Concludes", reason.belief)]]
+    :new_reason(reason, _) => [[note(model, "Takes back", reason.belief)]]
+    :strengthen(belief, amount) => [[note(model, "Up by {amount}", belief)]]
+    :ease(belief, amount) => [[note(model, "Down by {amount}", belief)]]
+    :contradiction(_) | :agree => []
+  }
+
+  for turn in turns {
+    drop = turn.drop
+    scales = drop.involved.keys()
+      .sorted_by(belief => model.worth(belief))
+      .map(belief => "{belief.name} {model.worth(belief)}")
+
+    var notes: List<Text> = ["Weighs: {scales.join(", ")}", note(model, "Drops", drop.dropped)]
+    notes += drop.fallen.map(belief => note(model, "With it", belief))
+    notes += drop.spared.map(kept => "Keeps: {kept.statement} ({kept.name} has other support)")
+    if turn.theory is some(theory) { notes.push(note(model, "Takes up", theory)) }
+    blocks.push(notes.sorted())
+  }
+
+  blocks
+}
+
+fn check_remark(page: Page, model: ModelEvening, remark: Remark, turns: [Turn]) {
+  expect margins(page) == expected_margins(model, remark, turns)
+
+  told = squeezed(page.lines)
+  expect told.starts_with(squeezed(["You say, \"{remark.line}\"", remark.reply]))
+  expect told.count("The contradiction is still there") == max(turns.size - 1, 0)
+  expect told.contains("he doesn't need it laid out twice")
+    == (remark.move is not :contradiction(_) and not turns.is_empty())
+
+  expect told.count(lyle.second_farewell) == turns.count(turn => turn.is_repeat)
+  for turn in turns {
+    expect turn.is_repeat or told.contains(lyle.farewell(turn.drop.dropped))
+  }
+}
+
+fn label(remark: Remark) -> Text {
+  match remark.move {
+    :consequence(reason) => "follow {reason.premises[0].name}"
+    :contradiction(_) => "confront"
+    :strengthen(belief, _) => "strengthen {belief.name}"
+    :ease(belief, _) => "ease {belief.name}"
+    :new_reason(reason, _) => "restore {reason.belief.name}"
+    :agree => "end the evening"
+  }
+}
+
+fn check_menu(page: Page, menu: [Remark]) {
+  var lines: List<Text> = ["You could say:"]
+  for at, remark in menu { lines.push("{at + 1}. {label(remark)} {remark.line}") }
+  lines.push("(Type a number, or: beliefs, why NAME, look, hint, goodnight, help)")
+  expect squeezed(page.lines).ends_with(squeezed(lines))
+}
+
+fn check_ending(page: Page, ending: Ending) {
+  last_words = "THE END: {ending.title} (ending {Int(ending) + 1} of 13)"
+  expect squeezed(page.lines).ends_with(squeezed(["* * *", ending.story(), last_words]))
+}
+
+// One game, and the model beside it.
+type Session { game: Game = Game(), model: ModelEvening = ModelEvening {} }
+
+fn Session.say(edit self, at: Int) {
+  remark = @model.menu()[at]
+  page = @game.respond("{at + 1}")
+  turns = @model.say(remark)
+  check_remark(page, @model, remark, turns)
+  expect @game.is_over() == @model.is_over
+  if @model.is_over { check_ending(page, @model.ending()) } else { check_menu(page, @model.menu()) }
+}
+
+fn Session.look(edit self, thing: Thing) {
+  offered = @model.menu().size
+  @model.seen.push(thing)
+  page = @game.respond("look {thing.name}")
+  if @model.menu().size > offered {
+    expect squeezed(page.lines).starts_with(thing.sight)
+    check_menu(page, @model.menu())
+  } else {
+    expect squeezed(page.lines) == thing.sight
+  }
+}
+
+// What a random evening got as far as.
+data Reached { lines: Set<Text> = Set(), endings: Set<Ending> = Set() }
+
+// At each turn it also tries every way to end the evening, and then carries on without.
+fn play_at_random(seed: u32, blind_turns: Int, edit reached: Reached) {
+  var session = Session {}, rng = random.new(seed), turn = 0
+  check_menu(session.game.opening(), session.model.menu())
+  loop {
+    turn += 1
+    if turn > blind_turns { session.look(Thing.all[rng.below(Thing.all.size)]) }
+
+    var leaving = copy session.game
+    check_ending(leaving.respond("goodnight"), session.model.ending())
+    expect leaving.is_over()
+    reached.endings.add(session.model.ending())
+
+    var harmless = List<Int>()
+    for at, remark in session.model.menu() {
+      var imagined = copy session.model
+      _ = imagined.say(remark)
+      if imagined.is_over {
+        var finished = copy session
+        finished.say(at)
+        reached.lines.add(remark.line)
+        reached.endings.add(imagined.ending())
+      } else {
+        harmless.push(at)
+      }
+    }
+
+    if rng.choice(harmless) is some(at) {
+      reached.lines.add(session.model.menu()[at].line)
+      session.say(at)
+    } else if Set.of(session.model.seen).size == Thing.all.size {
+      return
+    }
+  }
+}
+
+// A player who doesn't look around finds no comfort to give, and so does the most damage.
+type BlindTurns = Int where 0 <= it <= 50
+
+test "every page tells what the model says happened" (seed: u32, blind_turns: BlindTurns) {
+  var reached = Reached {}
+  play_at_random(seed, blind_turns, edit reached)
+}
+
+test "such evenings get to every remark and every ending" {
+  var reached = Reached {}
+  for seed in 0..100 { play_at_random(u32(seed), seed / 2, edit reached) }
+  expect script.remarks.map(remark => remark.line).filter(line => not reached.lines.has(line)) == []
+  expect Ending.all.filter(ending => not reached.endings.has(ending)) == []
+}
