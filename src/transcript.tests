@@ -90,6 +90,65 @@ fn check_ending(page: Page, ending: Ending) {
   expect squeezed(page.lines).ends_with(squeezed(["* * *", ending.story(), last_words]))
 }
 
+fn expected_list(model: ModelEvening) -> Text {
+  var lines: List<Text> = ["What Lyle believes, dearest first:"]
+  lines += rows(model, model.mind.believed())
+  if not model.lost().is_empty() {
+    lines.push("What he has dropped:")
+    lines += rows(model, model.lost())
+  }
+
+  squeezed(lines)
+}
+
+fn rows(model: ModelEvening, beliefs: Set<Belief>) -> List<Text> {
+  beliefs.keys().sorted_by(belief => -model.worth(belief)).map(belief => {
+    supports = model.mind.arguments
+      .filter(reason => reason.belief == belief and reason.premises.size > 0)
+      .map(reason => names(reason.premises, " + "))
+
+    basis = if supports.is_empty() { "" } else { "(from {supports.join(", or ")})" }
+    "{model.worth(belief)} {belief.name} {belief.statement} {basis}"
+  })
+}
+
+fn names(beliefs: [Belief], separator: Str = ", ") -> Text {
+  beliefs.map(belief => belief.name).join(separator)
+}
+
+fn expected_explanation(model: ModelEvening, belief: Belief) -> Text {
+  if model.lost().has(belief) {
+    return "He has dropped \"{belief.statement}\" It would take a new reason to bring it back."
+  }
+
+  if not model.mind.believed().has(belief) {
+    return "\"Why what?\" (Use a name from the list of beliefs, as in: why tape)"
+  }
+
+  var lines: List<Text> = [
+    lyle.defense(belief),
+    "Belief: {belief.statement}",
+    "Cherished: {model.worth(belief)}",
+  ]
+
+  var resting = List<Belief>()
+  for reason in model.mind.arguments {
+    if reason.premises.has(belief) { resting.push_unique(reason.belief) }
+    if reason.belief != belief { continue }
+    lines.push("Reason: {reason.grounds}")
+    if reason.premises.size > 0 { lines.push("(needs {names(reason.premises)})") }
+  }
+
+  if resting.size > 0 { lines.push("Holds up: {names(resting)}") }
+  for clash in model.mind.clashes {
+    if clash.has(belief) {
+      lines.push("Clash: he knows he can't keep all of {names(clash)}")
+    }
+  }
+
+  squeezed(lines)
+}
+
 // One game, and the model beside it.
 type Session { game: Game = Game(), model: ModelEvening = ModelEvening {} }
 
@@ -114,6 +173,14 @@ fn Session.look(edit self, thing: Thing) {
   }
 }
 
+fn Session.ask_about_everything(edit self) {
+  expect squeezed(@game.respond("beliefs").lines) == expected_list(@model)
+  for belief in Belief.all {
+    expect squeezed(@game.respond("why {belief.name}").lines)
+      == expected_explanation(@model, belief)
+  }
+}
+
 // What a random evening got as far as.
 data Reached { lines: Set<Text> = Set(), endings: Set<Ending> = Set() }
 
@@ -124,6 +191,7 @@ fn play_at_random(seed: u32, blind_turns: Int, edit reached: Reached) {
   loop {
     turn += 1
     if turn > blind_turns { session.look(Thing.all[rng.below(Thing.all.size)]) }
+    session.ask_about_everything()
 
     var leaving = copy session.game
     check_ending(leaving.respond("goodnight"), session.model.ending())
