@@ -67,6 +67,9 @@ pub fn Evening.look(edit self, thing: Thing) {
     @seen.has(other) == (other == thing or (old @seen).has(other))
   }
 
+  // Looking never costs the player something to say.
+  claim every remark: Remark { @can_say(remark) or not (old self).can_say(remark) }
+
   @seen.add(thing)
 }
 

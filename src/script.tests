@@ -68,3 +68,9 @@ test "Dot is asked only after a second try, and a second try comes only after th
     expect first.belief == second.belief and first.premises == second.premises and first != second
   }
 }
+
+test "no reason can bring back two contradictions at once" {
+  for belief in Belief.all.filter(each => not arguing_for(each).is_empty()) {
+    expect remarks.count(remark => remark.move is :contradiction(clash) and clash.has(belief)) <= 1
+  }
+}
