@@ -1,4 +1,7 @@
+import ./evening { Evening }
+import ./hints
 import ./playing { after, losing_oak_twice, to_the_door }
+import ./script/ways_out
 
 const to_the_saw: List<Str> = to_the_door + ["what gives", "peaches", "wrens"]
 const to_the_wall: List<Str> = to_the_saw + ["which plank"]
@@ -60,4 +63,42 @@ test "any one shred of good sense keeps him off the county board" {
   mind = after(phrases).mind
   expect [Belief.tape, :eyes, :neighbor].filter(belief => mind.holds(belief)) == [kept]
   expect ending_after(phrases) == :somehow
+}
+
+// What the player says to agree to each plan, and the endings that keep that promise.
+fn promised(line: Str) -> List<Ending> {
+  match line {
+    "I'll get the hose." => [:flood]
+    "How many jacks would we need?" => [:jacks]
+    "I'll hold the other end of the saw." => [:saw]
+    "The wall, then." => [:by_eye, :blocks, :boat_door]
+    "Then here she stays." => [:tarp, :best_room]
+    else => []
+  }
+}
+
+// Tries the remarks about the ways out in every order.
+fn check_plans(evening: Evening, has_been_asked: Bool) {
+  agreements = evening.offers().filter(remark => remark.move is :agree)
+  expect agreements.size == if has_been_asked { 1 } else { 0 }
+  expect has_been_asked or hints.next(evening) is :say(_)
+  for remark in agreements {
+    var agreed = copy evening, left = copy evening
+    _ = agreed.say(remark)
+    left.end()
+    expect agreed.ending is some(ending) and promised(remark.line).has(ending)
+    expect left.ending == agreed.ending
+  }
+
+  for remark in evening.offers() {
+    if not ways_out.remarks.any(way => way.line == remark.line) { continue }
+    var next = copy evening
+    _ = next.say(remark)
+    expect next.mind.holds(:stuck) and next.ending is none
+    check_plans(next, has_been_asked or remark.move is :contradiction(_))
+  }
+}
+
+test "once he's asked what gives, he always has one plan, and agreeing gets that plan" {
+  check_plans(after(to_the_door + ["wall", "stairs"]), false)
 }
