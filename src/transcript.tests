@@ -181,6 +181,24 @@ fn Session.ask_about_everything(edit self) {
   }
 }
 
+// She names something that can be typed and gets somewhere, unless he already has a plan.
+fn Session.ask_for_hint(edit self) {
+  told = squeezed(@game.respond("hint").lines)
+  menu = @model.menu()
+  var imagined = copy @model
+  if told.cut_text("(Try: look ") is (_, some(rest)) {
+    imagined.seen.push(Thing.from_name(rest.trim_suffix(")")) else panic("no such thing: {rest}"))
+    expect imagined.menu().size > menu.size
+  } else if told.cut_text("(Try ") is (_, some(rest)) {
+    remark = menu[(rest.cut(':').0.to_int() else panic("no number: {rest}")) - 1]
+    _ = imagined.say(remark)
+    expect rest.ends_with("\"{remark.line}\")") and not imagined.is_over
+  } else {
+    expect told.contains("It's a plan")
+    expect @model.lost().has(:fit) and menu.any(remark => remark.move is :agree)
+  }
+}
+
 // What a random evening got as far as.
 data Reached { lines: Set<Text> = Set(), endings: Set<Ending> = Set() }
 
@@ -192,6 +210,7 @@ fn play_at_random(seed: u32, blind_turns: Int, edit reached: Reached) {
     turn += 1
     if turn > blind_turns { session.look(Thing.all[rng.below(Thing.all.size)]) }
     session.ask_about_everything()
+    session.ask_for_hint()
 
     var leaving = copy session.game
     check_ending(leaving.respond("goodnight"), session.model.ending())
