@@ -1,6 +1,6 @@
 import ./evening { Evening }
 import ./hints
-import ./playing { after, losing_oak_twice, to_the_door }
+import ./playing { after, is_offered, losing_oak_twice, play, to_the_door }
 import ./script/ways_out
 
 const to_the_saw: List<Str> = to_the_door + ["what gives", "peaches", "wrens"]
@@ -101,4 +101,15 @@ fn check_plans(evening: Evening, has_been_asked: Bool) {
 
 test "once he's asked what gives, he always has one plan, and agreeing gets that plan" {
   check_plans(after(to_the_door + ["wall", "stairs"]), false)
+}
+
+test "there's no agreeing to the winch once he has faced the door" {
+  var evening = after([
+    "put a tape", "Which is more", "Pick two", "cut her planks", "wrong-sized", "four thousand",
+    "Halvorsen", "Measure twice", "centimeters", "butter", "furnace",
+  ])
+
+  expect is_offered(evening, "get a winch")
+  play(edit evening, ["stairs", "Even once", "top of the stairs", "One of you"])
+  expect evening.mind.holds_all([:cat, :stuck]) and not is_offered(evening, "get a winch")
 }

@@ -74,3 +74,13 @@ test "no reason can bring back two contradictions at once" {
     expect remarks.count(remark => remark.move is :contradiction(clash) and clash.has(belief)) <= 1
   }
 }
+
+test "the door is argued only until he faces it, and the ways out only after" {
+  for remark in door.arguments + comfort.remarks + door.encouragements + dot.remarks {
+    expect remarks.any(each => each.line == remark.line and each.needs.has(:believes(:fit)))
+  }
+
+  for remark in ways_out.remarks {
+    expect remarks.any(each => each.line == remark.line and each.needs.has(:believes(:stuck)))
+  }
+}
