@@ -146,15 +146,9 @@ fn Evening.rationalize(edit self, revisions: [Revision]) -> List<Sacrifice> {
   }
 
   var sacrifices = List<Sacrifice>()
-  for at, revision in revisions {
+  for revision in revisions {
     invariant every belief in old @sacrificed { @sacrificed.has(belief) }
-    invariant every earlier in revisions[..at] { reports(sacrifices, earlier) }
-    invariant every sacrifice in sacrifices { @mind.stands_by(sacrifice.revision) }
-    invariant every each in revisions { @mind.stands_by(each) }
     invariant reports_losses(sacrifices, old @mind, @mind)
-    invariant every reason in @mind.standing {
-      (old @mind).standing.has(reason) or takes_up(sacrifices, reason.belief)
-    }
 
     is_repeat = not @sacrificed.add(revision.dropped)
     theory = if is_repeat { none } else { lyle.theory(revision.dropped) }

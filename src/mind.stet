@@ -183,16 +183,16 @@ fn settle(
   var revisions = List<Revision>()
   while clashes.first_where(clash => backs_all(standing, clash)) is some(clash) {
     decreases Belief.all.count(belief => is_backed(standing, belief))
-    invariant is_grounded(standing)
     invariant every reason in standing { (old standing).has(reason) }
     invariant names_the_losses(revisions, old standing, standing)
-    invariant every revision in revisions { weighs_a_clash(revision, clashes) }
-    invariant every reason in old standing { is_accounted_for(reason, standing, revisions) }
     invariant if revisions.is_empty() {
       standing == old standing
     } else {
       not is_consistent(old standing, clashes)
     }
+
+    // The prover can find this by itself, but only by a long search.
+    invariant every reason in old standing { is_accounted_for(reason, standing, revisions) }
 
     spec before = standing
     revision = drop_cheapest(edit standing, clash, shifts)
@@ -238,6 +238,7 @@ fn drop_cheapest(edit standing: List<Reason>, clash: Clash, shifts: Map<Belief, 
         == (belief != dropped and is_backed(standing[..at], belief) and not is_backed(kept, belief))
     }
 
+    // Like `fallen`, it's exact for the reasons that have been looked at.
     invariant every belief: Belief {
       spared.has(belief)
         == (is_backed(kept, belief)
