@@ -48,32 +48,32 @@ fn Visit.key(self) -> Text {
   "{@route.sorted()} {@dropped.map(belief => Int(belief)).sorted()} {lost.sorted()}"
 }
 
-fn Visit.stop(self, problem: Str) -> never {
-  panic("{problem}, after: {@route.map(at => script.remarks[at].line).join(" / ")}")
-}
+data Trouble { problem: Text, route: Route }
+
+fn Visit.trouble(self, problem: Str) -> Trouble { Trouble { problem, route: @route } }
 
 // Checks this state, and returns those that are one remark on and still short of the door.
 fn Visit.explore(self) -> List<(Text, Route)> {
   ways_on =
     @evening.offers().map(remark => @after(remark)).filter(next => next.evening.ending is none)
-  if ways_on.is_empty() { @stop("there's no way on") }
+  if ways_on.is_empty() { fail @trouble("there's no way on") }
 
-  :say(advice) = hints.next(@evening) else @stop("Dot has no advice")
-  if @after(advice).evening.ending is not none { @stop("Dot's advice ends the evening") }
+  :say(advice) = hints.next(@evening) else fail @trouble("Dot has no advice")
+  if @after(advice).evening.ending is not none { fail @trouble("Dot's advice ends the evening") }
 
   var onward = List<(Text, Route)>()
   for next in ways_on {
     if next.evening.mind.holds(:fit) {
       onward.push((next.key(), next.route))
     } else if not next.evening.mind.holds(:stuck) {
-      next.stop("he dropped the fit without facing the door")
+      fail next.trouble("he dropped the fit without facing the door")
     }
   }
 
   onward
 }
 
-fn main() {
+fn count_states() -> Int {
   var routes: List<Route> = [[]], total = 0
   while not routes.is_empty() {
     total += routes.size
@@ -87,5 +87,16 @@ fn main() {
     routes = longer.values()
   }
 
+  total
+}
+
+fn main() -> u8 {
+  total = count_states() catch trouble {
+    Console.print("After looking at everything and saying these, {trouble.problem}:")
+    for at in trouble.route { Console.print("  {script.remarks[at].line}") }
+    return 1
+  }
+
   Console.print("He can be brought to the door from all {total.with_commas()} states.")
+  0
 }
