@@ -34,6 +34,16 @@ test "an ending is the last thing printed, whatever is typed after it" with scen
   })
 }
 
+test "quit, or the end of the input, gives no ending" with scenarios {
+  with_game(() => {
+    for input in ["1\nquit\ngoodnight\n", "1\n"] {
+      outcome = run_command("", input: input)
+      expect outcome.exit_code == 0 and outcome.stdout.contains("Concludes:")
+      expect not outcome.stdout.contains("THE END")
+    }
+  })
+}
+
 test "it takes no arguments but --help" with scenarios {
   with_game(() => {
     expect run_command("--help").stdout.contains("usage")

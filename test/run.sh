@@ -17,3 +17,9 @@ expect_text 'THE END: For When L. Builds Something'
 # Neither a very long line nor a very long evening stops the game.
 { head -c 20000000 /dev/zero | tr '\0' x; echo; yes beliefs | head -n 10000; echo goodnight; } | "$PROGRAM" > out
 expect_text 'THE END: Somehow'
+
+# Input that can't be read, here a folder, exits with 2 and says so.
+status=0
+"$PROGRAM" < . > out 2>&1 || status=$?
+[ "$status" -eq 2 ] || { echo "expected exit code 2, but got $status"; exit 1; }
+expect_text 'somehow: '
