@@ -29,6 +29,8 @@
 - The last comfort about the fit is offered only after he has dropped something.
 - Dot can be asked to speak only after a second try at an argument has failed. If he then drops
   "Dot is never wrong", the evening ends at once.
+- The arguments about the door, the comforts and the winch are offered only until he faces it, and
+  the ways out only after. Nothing talks him back into the fit.
 - Once he faces the door, the belief that he drops next is his plan. A new reason for it moves him
   on to the next cheapest.
 - The wall and the lake each have a gentler ending if that belief was eased first. If he opens the

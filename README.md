@@ -41,28 +41,55 @@ These hold of Lyle's mind (src/mind.stet and src/support.stet), for any reasons 
 in any order.
 
 - He never holds all of a contradiction that has been laid out for him, and never forgets one.
-- He drops nothing unless there's such a contradiction. Each belief that he chooses to drop is the
-  least cherished of those that he weighs, and for a given contradiction he weighs exactly the
-  clashing beliefs and what they rest on.
+- Each drop is over such a contradiction, while he still holds all of it. He weighs exactly the
+  clashing beliefs and what they rest on, and drops the least cherished.
 - Anything else that he loses has lost its support. Every conclusion that he keeps rests on beliefs
   that he still holds, and never on a circle.
+- His account of each drop names exactly what fell with it, and what was kept by other support.
 - A belief that he has dropped comes back only by a reason that he has never accepted before.
-- Strengthening or easing a belief moves that belief alone, by just that amount.
 
-Of the endings, it's proved that he never chooses to open the wall, saw up the boat, lift the house,
-flood the basement or give up the lake while he holds the belief against it. (The winch is an
-accident.)
+These hold of a whole evening (src/evening.stet, src/endings.stet and src/game.stet), whatever
+remarks the script has.
+
+- He always finishes thinking about a remark. If it lays out a contradiction he drops something, and
+  every belief that he loses is in the account that's passed on to be told.
+- A remark gives him no reason or contradiction but its own, apart from the theories that he takes
+  up. It makes only its own belief dearer or cheaper, by just its amount. It can't be made twice.
+- From one typed line to the next, he forgets no contradiction and gets nothing back without a new
+  reason. Only saying a numbered remark changes his mind, and looking takes nothing off the menu.
+- Each of the thirteen endings comes only when he believes what its story takes for granted, as
+  `fits` in src/endings.stet lists it. So he never chooses to open the wall, saw up the boat, lift
+  the house, flood the basement or give up the lake while he holds the belief against it. (The winch
+  is an accident.)
+
+The proofs stop before anything is put into words. They don't cover how a typed line is read, what
+the script's remarks say or which of them are offered, or the hints. Nor do they rule out a panic.
 
 ## What's only tested
 
-- That he finishes thinking, and takes up the right contradiction at each step of a run of drops.
-  Both are tested against a simple model of the rules.
-- That the script hands his mind the right reasons and contradictions, and that the text tells you
-  truly what he did. That's tested on sample games.
+In every case:
+
+- That he can still be brought to face the door, and that Dot's hint leads on toward it.
+  test/every_evening.stet visits all of the 429,000 or so states that come before the door, with
+  everything looked at. It counts two states as one if only the order of events differs.
 - That no two beliefs can ever be cherished equally, whichever remarks are made.
-- That each ending can be reached, and that each remark can come up.
-- That after random play which hasn't ended the evening, Dot's hints still lead him to face the door
-  and settle on a plan.
+- That the one new reason for tape, sums, eyes or oak waits for its theory to go, and the script's
+  other rules about when comfort and Dot are offered (src/script.tests).
+
+On random games, typed a line at a time and compared with a simple model (src/transcript.tests):
+
+- That the menus, the notes in the margin, `beliefs` and `why` tell you truly what he did and what he
+  believes, and that the ending that's printed is the right one. These games get to every remark and
+  every ending. The model reads the same script, so it can't tell if a remark's words don't match
+  what the remark does.
+- That each hint can be typed, and doesn't end the evening.
+
+On sample games:
+
+- That Dot's hints lead to a plan after random play, even if you haven't looked around.
+- That once he's asked what gives, he always has just one plan, and agreeing to it gets that plan's
+  ending. The ways out are tried in every order, after one route to the door.
+- The exit codes.
 
 It's checked at run time that a remark is on offer when it's said.
 
@@ -71,3 +98,6 @@ It's checked at run time that a remark is on offer when it's said.
 src/beliefs.stet lists the beliefs, src/script/ has what you can say, and src/lyle.stet has his side.
 src/evening.stet applies a remark to his mind, and src/game.stet turns each line into a page of
 text. Only src/main.stet reads or prints.
+
+`stet prove` checks the proofs, and `stet test --scripts` runs the tests and the search of every
+state, which takes about ten seconds on four cores.
