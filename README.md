@@ -45,7 +45,8 @@ in any order.
   clashing beliefs and what they rest on, and drops the least cherished.
 - Anything else that he loses has lost its support. Every conclusion that he keeps rests on beliefs
   that he still holds, and never on a circle.
-- His account of each drop names exactly what fell with it, and what was kept by other support.
+- As he makes each drop, he records exactly what fell with it, and what was kept by other support.
+  That this record gets to the page unchanged is only tested.
 - A belief that he has dropped comes back only by a reason that he has never accepted before.
 
 These hold of a whole evening (src/evening.stet, src/endings.stet and src/game.stet), whatever
@@ -54,7 +55,7 @@ remarks the script has.
 - He always finishes thinking about a remark. If it lays out a contradiction he drops something, and
   every belief that he loses is in the account that's passed on to be told.
 - A remark gives him no reason or contradiction but its own, apart from the theories that he takes
-  up. It makes only its own belief dearer or cheaper, by just its amount. It can't be made twice.
+  up. It makes only its own belief dearer or cheaper, by just its amount.
 - From one typed line to the next, he forgets no contradiction and gets nothing back without a new
   reason. Only saying a numbered remark changes his mind, and looking takes nothing off the menu.
 - Each of the thirteen endings comes only when he believes what its story takes for granted, as
@@ -78,10 +79,10 @@ In every case:
 
 On random games, typed a line at a time and compared with a simple model (src/transcript.tests):
 
-- That the menus, the notes in the margin, `beliefs` and `why` tell you truly what he did and what he
-  believes, and that the ending that's printed is the right one. These games get to every remark and
-  every ending. The model reads the same script, so it can't tell if a remark's words don't match
-  what the remark does.
+- That the menus, the notes in the margin, `beliefs` and `why` tell you truly what he did and what
+  he believes, and that the ending that's printed is the right one. These games get to every remark
+  and every ending. The model reads the same script, so it can't tell if a remark's words don't
+  match what the remark does.
 - That each hint can be typed, and doesn't end the evening.
 
 On sample games:
@@ -91,7 +92,8 @@ On sample games:
   ending. The ways out are tried in every order, after one route to the door.
 - The exit codes.
 
-It's checked at run time that a remark is on offer when it's said.
+It's checked at run time that a remark is on offer when it's said, and so that none is made twice.
+The proofs about a remark rely on that check.
 
 ## The code
 
