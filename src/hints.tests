@@ -1,5 +1,5 @@
 import random
-import ./playing { after, losing_oak_twice }
+import ./playing { after, losing_oak_twice, to_the_door }
 import ./script
 
 // Takes her advice until she leaves it to the player.
@@ -27,6 +27,21 @@ test "she doesn't advise a quarrel that she would lose" {
   var evening = after(losing_oak_twice + ["If anyone can", "top of the stairs"])
   follow(edit evening)
   expect has_a_plan(evening)
+}
+
+// Nothing is left to talk about but the ways out.
+const to_a_plan: List<Str> = to_the_door + ["ladder", "what gives"]
+
+fn advice(evening: Evening) -> Text { next(evening).words(evening.offers()) }
+
+test "she doesn't suggest a reason that's used up, or one that won't move him" {
+  phrases = each(
+    ["peaches", "wrens", "which plank", "making you", "a hat", "beam", "cushion"][..],
+    ["beam", "cushion", "peaches", "wrens", "making you"][..],
+  )
+
+  evening = after(to_a_plan + ["wall", "stairs"] + phrases)
+  expect not advice(evening).contains("give him a reason")
 }
 
 // A player who says things at random, short of ending the evening. One who never looks around finds
