@@ -44,6 +44,31 @@ test "she doesn't suggest a reason that's used up, or one that won't move him" {
   expect not advice(evening).contains("give him a reason")
 }
 
+// Goes on in every order, and returns each plan that can be agreed to, now or later.
+fn check_last_words(evening: Evening) -> Set<Text> {
+  offers = evening.offers()
+  plan = offers.first_where(remark => remark.move is :agree) else panic("he has no plan")
+  var plans = Set.of([plan.line]), can_move_on = false
+  for remark in offers.filter(each => each != plan) {
+    var later = copy evening
+    _ = later.say(remark)
+    if not later.offers().has(plan) { can_move_on = true }
+    plans.add_all(check_last_words(later))
+  }
+
+  told = advice(evening)
+  if told.contains("It's a plan") {
+    expect told.contains("give him a reason") == can_move_on
+    expect can_move_on or plans.size == 1
+  }
+
+  plans
+}
+
+test "she says that he can be talked out of a plan just when he can" {
+  expect check_last_words(after(to_a_plan + ["wall", "stairs"])).size == 5
+}
+
 // A player who says things at random, short of ending the evening. One who never looks around finds
 // no comfort to give, and so does the most damage.
 fn blunder(edit evening: Evening, edit rng: random.Rng, looks: Bool) {
