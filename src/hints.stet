@@ -5,8 +5,9 @@ import ./evening { Evening }
 import ./lyle
 import ./remark { Remark }
 
-// `decide` means that there's a plan on the table, and the rest is a matter of taste.
-pub type Hint = look(Thing) | say(Remark) | decide
+// `decide` means that there's a plan on the table, and the rest is a matter of taste. `accept`
+// means that he can't be talked out of it.
+pub type Hint = look(Thing) | say(Remark) | decide | accept
 
 // Best first. A costly remark makes him drop something sensible, but some are needed to get on.
 table Prospect {
@@ -34,7 +35,18 @@ pub fn next(evening: Evening) -> Hint {
 }
 
 fn look_or_decide(evening: Evening) -> Hint {
-  if telling_sight(evening) is some(thing) { :look(thing) } else { :decide }
+  if telling_sight(evening) is some(thing) { return :look(thing) }
+  if evening.offers().any(remark => wins_back(evening, remark)) { :decide } else { :accept }
+}
+
+// A belief that was eased may still be the cheapest after its new reason, and go again at once.
+fn wins_back(evening: Evening, remark: Remark) -> Bool {
+  :new_reason(reason, _) = remark.move else return false
+  var imagined = copy evening
+
+  // allow(slow-guard): it runs only when a hint is asked for, over a few dozen reasons.
+  _ = imagined.say(remark)
+  imagined.mind.holds(reason.belief)
 }
 
 // Returns a thing that would give the player something new to say.
@@ -74,6 +86,7 @@ pub fn Hint.words(self, offers: [Remark]) -> Text {
       "\"{nudge(remark)}\" (Try {at + 1}: \"{remark.line}\")"
     }
     :decide => "\"It's a plan, I suppose. You can shake on it, or you can give him a reason not to, and he'll go on to the next thing he can spare.\""
+    :accept => "\"It's a plan, I suppose, and there's no talking him out of it now. You may as well shake on it.\""
   }
 }
 

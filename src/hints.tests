@@ -8,7 +8,7 @@ fn follow(edit evening: Evening) {
     match next(evening) {
       :look(thing) => evening.look(thing)
       :say(remark) => _ = evening.say(remark)
-      :decide => return
+      :decide | :accept => return
     }
   }
 }
