@@ -65,6 +65,14 @@ test "any one shred of good sense keeps him off the county board" {
   expect ending_after(phrases) == :somehow
 }
 
+test "he isn't perfectly consistent while he thinks both that it will fit and that it won't" {
+  phrases = route(:consistent)
+    + ["which floor", "lighting", "Lutherans", "find oak", "in the yard", "top of the stairs"]
+
+  expect after(phrases).mind.holds_all([:fit, :verdict])
+  expect ending_after(phrases) == :somehow
+}
+
 // What the player says to agree to each plan, and the endings that keep that promise.
 fn promised(line: Str) -> List<Ending> {
   match line {
