@@ -1,6 +1,7 @@
 // When the evening is over, Lyle acts on whatever he believes.
 import ./beliefs { Belief }
 import ./mind { Mind }
+import ./script
 import ./support { is_backed }
 
 pub table Ending | title: Str {
@@ -24,12 +25,13 @@ pub spec fn fits(ending: Ending, mind: Mind, eased: Set<Belief>) -> Bool {
   is_in_denial = believes(mind, :dot) and believes(mind, :fit)
   faces_door = believes(mind, :dot) and not believes(mind, :fit)
   has_some_sense = believes(mind, :tape) or believes(mind, :eyes) or believes(mind, :neighbor)
+  is_untroubled = not has_some_sense and not contradicts_himself(mind)
   opens_wall = faces_door and not believes(mind, :wall)
   can_measure = believes(mind, :tape) and believes(mind, :sums)
   stays_ashore = faces_door and not believes(mind, :float)
   match ending {
-    :somehow => is_in_denial and not believes(mind, :cat) and has_some_sense
-    :consistent => is_in_denial and not believes(mind, :cat) and not has_some_sense
+    :somehow => is_in_denial and not believes(mind, :cat) and not is_untroubled
+    :consistent => is_in_denial and not believes(mind, :cat) and is_untroubled
     :winch => is_in_denial and believes(mind, :cat)
     :cot => not believes(mind, :dot)
     :thirty_two => faces_door
@@ -46,6 +48,13 @@ pub spec fn fits(ending: Ending, mind: Mind, eased: Set<Belief>) -> Bool {
 }
 
 spec fn believes(mind: Mind, belief: Belief) -> Bool { is_backed(mind.standing, belief) }
+
+// He may hold a contradiction for as long as nobody lays it out.
+spec fn contradicts_himself(mind: Mind) -> Bool {
+  any remark in script.remarks {
+    remark.move is :contradiction(clash) and every belief in clash { believes(mind, belief) }
+  }
+}
 
 const good_sense: List<Belief> = [:tape, :eyes, :neighbor]
 

@@ -95,6 +95,7 @@ pub fn ModelEvening.ending(self) -> Ending {
   if lost.has(:dot) { return :cot }
   if held.has(:fit) {
     if held.has(:cat) { return :winch }
+    if @menu().any(remark => remark.move is :contradiction(_)) { return :somehow }
     return if lost.has_all(Set.of([Belief.tape, :eyes, :neighbor])) {
       :consistent
     } else {
