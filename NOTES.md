@@ -34,6 +34,7 @@
 - Once he faces the door, the belief that he drops next is his plan. A new reason for it moves him
   on to the next cheapest, unless it was eased and is the cheapest even then. Dot says whether he
   can still be talked out of it.
+- He ends as "A Perfectly Consistent Man" only if no contradiction is left to lay out for him.
 - The wall and the lake each have a gentler ending if that belief was eased first. If he opens the
   wall while he doubts tape or sums, the hole is too small.
 - `quit`, or the end of the input, stops the game with no ending and exit code 0. Input that can't be

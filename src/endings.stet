@@ -76,7 +76,11 @@ pub fn choose(mind: Mind, eased: Set<Belief>) -> Ending {
   if not mind.holds(:dot) { return :cot }
   if mind.holds(:fit) {
     if mind.holds(:cat) { return :winch }
-    return if good_sense.any(belief => mind.holds(belief)) { :somehow } else { :consistent }
+    if good_sense.any(belief => mind.holds(belief)) { return :somehow }
+    can_be_confronted =
+      script.remarks.any(remark => remark.move is :contradiction(clash) and mind.holds_all(clash))
+
+    return if can_be_confronted { :somehow } else { :consistent }
   }
 
   if not mind.holds(:wall) {
