@@ -84,3 +84,21 @@ test "the door is argued only until he faces it, and the ways out only after" {
     expect remarks.any(each => each.line == remark.line and each.needs.has(:believes(:stuck)))
   }
 }
+
+fn quotes_her_width(words: Str) -> Bool {
+  words.lower_ascii().contains("eighty-eight") or words.contains("88")
+}
+
+// He defends a belief, or gives it up, in the same words whatever else he believes.
+test "he quotes her width only when he's sure to believe the measurement" {
+  quoting = Belief.all.filter(belief => {
+    quotes_her_width(lyle.defense(belief)) or quotes_her_width(lyle.farewell(belief))
+  })
+
+  // For `opinion`, he's only repeating what you said.
+  expect quoting.filter(belief => belief is not :inches | :opinion) == []
+  for remark in remarks.filter(each => quotes_her_width(each.reply)) {
+    expect reason_given(remark) is some(reason)
+      and (reason.belief == :inches or reason.premises.has(:inches))
+  }
+}
