@@ -60,7 +60,7 @@ pub table defense(belief: Belief) -> Str {
   :plain    => `"Keep your voice down."`
   :cat      => `"Once she gets her whiskers through, the rest follows."`
   :soft     => `"Yielding," he says. "I'd prefer yielding."`
-  :stuck    => `"Eighty-eight and thirty-two. It's almost restful."`
+  :stuck    => `"I keep checking, and she keeps not going. It's almost restful."`
 }
 
 // What he says as he gives a belief up.
@@ -79,7 +79,7 @@ pub table farewell(belief: Belief) -> Str {
   :dot      => `"Dorothy," says Lyle, in a voice that he has never used before, "I think you may be mistaken."`
   :dry      => `"We've been looking at it backwards," says Lyle. "Why take the boat to the water?" He is eyeing the hose. "She only draws two feet."`
   :house    => `"It isn't the boat that's in the wrong place," says Lyle. "It's the house." He has a catalog of jacks. He seems to have had it for some time.`
-  :whole    => `"Eighty-eight into thirty-two goes three times," says Lyle, "lengthwise." He takes down the big saw, and his hand is almost steady.`
+  :whole    => `"It isn't that she won't go through," says Lyle. "It's that she won't go through all at once." He takes down the big saw, and his hand is almost steady.`
   :wall     => `Lyle walks over and lays his hand on the wall, on top of the larger handprint. It's about the same size now. "It'll have to be you, then," he says.`
   :float    => `"Then she doesn't float," says Lyle. He tries it again, to hear how it sounds. "She's a boat that doesn't go anywhere."`
   else      => `"Well, that's that," says Lyle, and lets it go.`
