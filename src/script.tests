@@ -35,6 +35,17 @@ test "the one new reason for a belief waits until its theory is gone, for good" 
   }
 }
 
+test "that new reason rests on the belief that the theory fell foul of" {
+  for (belief, theory) in replacements {
+    reasons = remarks.filter_map(remark => reason_given(remark))
+    restoring = reasons.first_where(each => each.belief == belief) else panic("no new reason")
+    following = reasons.first_where(each => each.premises == [theory]) else panic("nothing follows")
+    expect remarks.any(remark => {
+      remark.move is :contradiction(clash) and clash == [following.belief] + restoring.premises
+    })
+  }
+}
+
 test "nothing talks him back into the fit" { expect arguing_for(:fit).is_empty() }
 
 test "a conclusion has premises, so that it can fall" {
@@ -69,6 +80,17 @@ test "Dot is asked only after a second try, and a second try comes only after th
   }
 }
 
+test "Dot can be made dearer as soon as she can be asked, by one who has seen the stairs" {
+  [asking] = arguing_for(:verdict) else panic("expected one way to ask Dot")
+  [praise] = remarks.filter(each => each.move is :strengthen(:dot, _)) else panic("expected one")
+  expect praise.needs == [Need.has_seen(:stairs)] + asking.needs
+}
+
+// Dot tries one thing at a time, so she'd never point to a remark that waited on two.
+test "no remark takes looking at more than one thing" {
+  for remark in remarks { expect remark.needs.count(need => need is :has_seen(_)) <= 1 }
+}
+
 test "no reason can bring back two contradictions at once" {
   for belief in Belief.all.filter(each => not arguing_for(each).is_empty()) {
     expect remarks.count(remark => remark.move is :contradiction(clash) and clash.has(belief)) <= 1
@@ -82,6 +104,21 @@ test "the door is argued only until he faces it, and the ways out only after" {
 
   for remark in ways_out.remarks {
     expect remarks.any(each => each.line == remark.line and each.needs.has(:believes(:stuck)))
+  }
+}
+
+// So trying them in every order after one route to the door does for all routes.
+test "nothing but the ways out touches a belief that could be his plan" {
+  plans = Set.of([Belief.dry, :house, :whole, :wall, :float])
+  for remark in remarks.filter(each => not ways_out.remarks.any(way => way.line == each.line)) {
+    touched: List<Belief> = match remark.move {
+      :consequence(reason) | :new_reason(reason, _) => [reason.belief] + reason.premises
+      :contradiction(clash) => clash
+      :strengthen(belief, _) | :ease(belief, _) => [belief]
+      :agree => []
+    }
+
+    expect not plans.has_any(Set.of(touched))
   }
 }
 
