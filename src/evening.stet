@@ -98,6 +98,9 @@ pub fn Evening.say(edit self, remark: Remark) -> List<Sacrifice> {
     (old @mind).standing.has(reason) or remark.move.gives(reason) or takes_up(result, reason.belief)
   }
 
+  // He can't talk himself back into a belief by calling it a theory.
+  claim every sacrifice in result { has_proper_theory(sacrifice, old @sacrificed) }
+
   // Only the belief that it's about gets dearer or cheaper.
   claim every belief: Belief {
     @mind.exact_worth(belief) == (old @mind).exact_worth(belief) + remark.move.change_in(belief)
@@ -139,6 +142,7 @@ fn Evening.rationalize(edit self, revisions: [Revision]) -> List<Sacrifice> {
   claim @mind.clashes == (old @mind).clashes
   claim every belief: Belief { @mind.exact_worth(belief) == (old @mind).exact_worth(belief) }
   claim every revision in revisions { reports(result, revision) }
+  claim every sacrifice in result { has_proper_theory(sacrifice, old @sacrificed) }
   claim every sacrifice in result { @mind.stands_by(sacrifice.revision) }
   claim reports_losses(result, old @mind, @mind)
   claim every reason in @mind.standing {
@@ -181,6 +185,15 @@ spec fn reports_losses(sacrifices: [Sacrifice], before: Mind, after: Mind) -> Bo
 
 spec fn takes_up(sacrifices: [Sacrifice], belief: Belief) -> Bool {
   any sacrifice in sacrifices { sacrifice.theory == belief }
+}
+
+// Any theory is the one for what he dropped, and he hadn't given that belief up before.
+spec fn has_proper_theory(sacrifice: Sacrifice, given_up: Set<Belief>) -> Bool {
+  dropped = sacrifice.revision.dropped
+  sacrifice.theory is none
+    or (sacrifice.theory == lyle.theory(dropped)
+      and sacrifice.theory != dropped
+      and not given_up.has(dropped))
 }
 
 spec fn never_given_up(sacrificed: Set<Belief>) -> Int {
