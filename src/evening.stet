@@ -61,6 +61,10 @@ fn Evening.meets(self, need: Need) -> Bool {
   }
 }
 
+pub spec fn Evening.allows_all_of(self, before: Evening) -> Bool {
+  every remark: Remark { @can_say(remark) or not before.can_say(remark) }
+}
+
 pub fn Evening.look(edit self, thing: Thing) {
   claim identical(self, Evening { ..old self, seen: @seen })
   claim every other: Thing {
@@ -68,7 +72,7 @@ pub fn Evening.look(edit self, thing: Thing) {
   }
 
   // Looking never costs the player something to say.
-  claim every remark: Remark { @can_say(remark) or not (old self).can_say(remark) }
+  claim @allows_all_of(old self)
 
   @seen.add(thing)
 }

@@ -58,6 +58,11 @@ pub fn Game.respond(edit self, line: Str) -> Page {
   // Only a number changes his mind, so the player can ask and look as much as they like.
   claim command.parse(line) is some(:say(_)) or identical(@evening.mind, (old @evening).mind)
 
+  // Nor does asking or looking end the game, or cost them something to say.
+  claim if command.parse(line) is not some(:say(_) | :goodnight | :quit) {
+    @is_over() == (old self).is_over() and @evening.allows_all_of(old @evening)
+  }
+
   var page = Page()
   match command.parse(line) {
     some(:say(number)) => @say(edit page, number)

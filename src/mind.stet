@@ -45,7 +45,11 @@ spec fn is_consistent(standing: [Reason], clashes: [Clash]) -> Bool {
 
 pub fn Mind.new() -> Mind { Mind {} }
 
-pub fn Mind.holds(self, belief: Belief) -> Bool { backs(@standing, belief) }
+pub fn Mind.holds(self, belief: Belief) -> Bool {
+  claim result == is_backed(@standing, belief)
+
+  backs(@standing, belief)
+}
 
 pub fn Mind.holds_all(self, beliefs: [Belief]) -> Bool { backs_all(@standing, beliefs) }
 
