@@ -8,7 +8,10 @@
   Here: he drops the cheapest of what's still involved, and so on until the contradiction is gone.
   He doesn't take the earlier ones back, even though giving them up got him nowhere.
 - **What is a "new reason"?** Here: one that he has never accepted before, for that very belief. So
-  getting a belief back doesn't bring back the conclusions that fell with it.
+  getting a belief back doesn't bring back the conclusions that fell with it. Nor does it hold up
+  the ones that survived: with his eyes restored, the moose still rests on Dot alone.
+- **Do the rules bind the endings' stories?** Here: not the last line of "Near Enough", where he
+  says "I think it'll fit somehow" of the new hole. The alternative is to cut that joke.
 
 ## Rules that must always hold
 1. He never keeps a contradiction once it has been laid out for him, however much later it returns.
@@ -38,4 +41,5 @@
 - The wall and the lake each have a gentler ending if that belief was eased first. If he opens the
   wall while he doubts tape or sums, the hole is too small.
 - `quit`, or the end of the input, stops the game with no ending and exit code 0. Input that can't be
-  read, or any argument but `--help`, exits with 2.
+  read, an operand, or any option but `-h` or `--help`, exits with 2. Output that can't be written
+  exits with 101, or 141 for a closed pipe.

@@ -55,13 +55,17 @@ remarks the script has.
 - He always finishes thinking about a remark. If it lays out a contradiction he drops something, and
   every belief that he loses is in the account that's passed on to be told.
 - A remark gives him no reason or contradiction but its own, apart from the theories that he takes
-  up. It makes only its own belief dearer or cheaper, by just its amount.
+  up. Each of those is the one that src/lyle.stet lists for a belief that he has just dropped, and
+  hadn't dropped before that remark. It makes only its own belief dearer or cheaper, by just its
+  amount.
 - From one typed line to the next, he forgets no contradiction and gets nothing back without a new
-  reason. Only saying a numbered remark changes his mind, and looking takes nothing off the menu.
+  reason. Only saying a numbered remark changes his mind. Asking and looking never end the game, or
+  make a remark unsayable.
 - Each of the thirteen endings comes only when he believes what its story takes for granted, as
   `fits` in src/endings.stet lists it. So he never chooses to open the wall, saw up the boat, lift
   the house, flood the basement or give up the lake while he holds the belief against it. (The winch
-  is an accident.)
+  is an accident.) Nor is he called perfectly consistent while he holds all of a contradiction in
+  the script. That he has only one plan at a time is only tested.
 
 The proofs stop before anything is put into words. They don't cover how a typed line is read, what
 the script's remarks say or which of them are offered, or the hints. Nor do they rule out a panic.
@@ -76,6 +80,8 @@ In every case:
 - That no two beliefs can ever be cherished equally, whichever remarks are made.
 - That the one new reason for tape, sums, eyes or oak waits for its theory to go, and the script's
   other rules about when comfort and Dot are offered (src/script.tests).
+- That he quotes the boat's width only while he believes it. Nothing checks the rest of his words
+  against his beliefs.
 
 On random games, typed a line at a time and compared with a simple model (src/transcript.tests):
 
@@ -89,7 +95,8 @@ On sample games:
 
 - That Dot's hints lead to a plan after random play, even if you haven't looked around.
 - That once he's asked what gives, he always has just one plan, and agreeing to it gets that plan's
-  ending. The ways out are tried in every order, after one route to the door.
+  ending. And that Dot says he can be talked out of a plan only when he can. The ways out are tried
+  in every order, after one route to the door.
 - The exit codes.
 
 It's checked at run time that a remark is on offer when it's said, and so that none is made twice.
