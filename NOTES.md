@@ -1,19 +1,11 @@
 # Notes
 
 ## Open questions about the spec
-- **Which beliefs are "involved" in a contradiction?** Here: the ones that clash, and everything
-  that those rest on. So Lyle can get out of "the boat is wider than the door" by giving up tape
-  measures. A conclusion has its own worth, and is dropped itself if it's the cheapest.
-- **What if dropping the cheapest isn't enough,** because the awkward conclusion has other support?
-  Here: he drops the cheapest of what's still involved, and so on until the contradiction is gone.
-  He doesn't take the earlier ones back, even though giving them up got him nowhere.
-- **What is a "new reason"?** Here: one that he has never accepted before, for that very belief. So
-  getting a belief back doesn't bring back the conclusions that fell with it. Nor does it hold up
-  the ones that survived: with his eyes restored, the moose still rests on Dot alone.
-- **Do the rules bind the endings' stories?** Here: not the last line of "Near Enough", where he
-  says "I think it'll fit somehow" of the new hole. The alternative is to cut that joke.
+None.
 
 ## Rules that must always hold
+Lyle's rules, 1 to 7, are about one evening. `back` and `restart` put another evening in its place.
+
 1. He never keeps a contradiction once it has been laid out for him, however much later it returns.
 2. What he gives up is the least cherished belief involved, and he gives up nothing without a
    contradiction.
@@ -23,8 +15,20 @@
 5. No two beliefs are ever cherished equally, so I can always tell what he'll drop.
 6. Until the evening is over, I can still get him to face the door, however badly I've argued.
 7. Every ending can be reached, and the one I get fits what he believes.
+8. Coming back, to a mark or in a later run, gives exactly the evening that I had. Whatever I say
+   next goes as it would have gone then.
+9. With a notebook, an ending that I've been shown is never lost, even if the game is killed or the
+   disk is full. Play never lists one that I haven't reached.
+10. Lyle's rules hold in every evening, whatever a notebook's file contains.
 
 ## Other rules that a player would notice
+- The beliefs "involved" in a contradiction are the ones that clash, and everything that those rest
+  on. A conclusion has its own worth, and is dropped itself if it's the cheapest.
+- If one drop isn't enough, he drops the cheapest of what's still involved, and so on until the
+  contradiction is gone. He doesn't take the earlier ones back.
+- A "new reason" is one that he has never accepted before, for that very belief. So getting a belief
+  back neither revives the conclusions that fell with it, nor holds up the ones that survived.
+- The rules don't bind the last line of "Near Enough", where he says that it'll fit somehow.
 - Each remark can be made once, and is offered only while he believes what it relies on.
 - A belief can be strengthened or eased only while he holds it. A new reason also makes it dearer.
 - The first time that he drops tape, sums, eyes or oak, he takes up a theory in its place. The one
@@ -40,6 +44,19 @@
 - He ends as "A Perfectly Consistent Man" only if no contradiction is left to lay out for him.
 - The wall and the lake each have a gentler ending if that belief was eased first. If he opens the
   wall while he doubts tape or sums, the hole is too small.
+- After an ending, one line saying that the evening is over answers a number, `say`, an empty line,
+  `look`, `hint`, `goodnight` and `mark`. The other commands still work.
+- `endings` counts each ending once. A clue is true of what its ending takes, never gives its title,
+  and is the same whether or not it has been found.
+- `back` isn't a remark. With anything but one mark's name, it lists the marks in ASCII order and
+  changes nothing.
+- The mark `door` is set just after each remark that makes him face the door, and at no other time.
+- A missing or empty notebook becomes a new one at once. Each change is saved before its answer is
+  printed, and a line that changes nothing writes nothing.
+- A file that can't be read, isn't a notebook, or holds an evening or mark that no play could have
+  reached is left untouched. Only a message that names it is printed, on standard error.
+- If saving fails, the game stops with such a message in place of that answer, and the notebook is
+  as it was before that line.
 - `quit`, or the end of the input, stops the game with no ending and exit code 0. Input that can't be
-  read, an operand, or any option but `-h` or `--help`, exits with 2. Output that can't be written
-  exits with 101, or 141 for a closed pipe.
+  read, a notebook that's refused or can't be saved, an operand, or any option but `--notebook`, `-h`
+  or `--help`, exits with 2. Output that can't be written exits with 101, or 141 for a closed pipe.
