@@ -8,6 +8,8 @@ pub type Command =
   | look(Text)
   | hint
   | goodnight
+  | restart
+  | endings
   | help
   | quit
 
@@ -24,10 +26,19 @@ pub fn parse(line: Str) -> Command? {
     ["look" | "l" | "examine" | "x", ..] => :look(subject)
     ["goodnight" | "leave"] | ["good", "night"] => :goodnight
     ["hint"] => :hint
+    ["restart"] => :restart
+    ["endings"] => :endings
     ["help" | "?"] => :help
     ["quit" | "q" | "exit"] => :quit
     [number] | ["say", number] => :say(try number.to_int())
     else => none
+  }
+}
+
+pub fn Command.needs_open_evening(self) -> Bool {
+  match self {
+    :say(_) | :menu | :look(_) | :hint | :goodnight => true
+    :beliefs | :why(_) | :restart | :endings | :help | :quit => false
   }
 }
 

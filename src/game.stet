@@ -2,6 +2,7 @@
 import ./basement { Thing }
 import ./beliefs { Belief }
 import ./command
+import ./endings { Ending }
 import ./evening { Evening }
 import ./hints
 import ./mind { forgets_nothing, gains_only_new_reasons }
@@ -25,6 +26,8 @@ const commands: List<(Text, Text)> = [
   ("look THING", "look at something, as in: look door"),
   ("hint", "get advice from upstairs"),
   ("goodnight", "go home, and let him act on what he now believes"),
+  ("restart", "begin a fresh evening"),
+  ("endings", "list the endings that you have found"),
   ("quit", "stop playing, with no ending"),
 ]
 
@@ -39,13 +42,13 @@ const labels: List<(Text, Text)> = [
   ("restore", "gives him a new reason for one that he has dropped"),
 ]
 
-pub type Game { evening: Evening, has_quit: Bool = false }
-  claim every method { forgets_nothing((old @evening).mind, @evening.mind) }
-  claim every method { gains_only_new_reasons((old @evening).mind, @evening.mind) }
+const evening_is_over = "The evening is over. (Type: restart, back NAME, endings, quit)"
+
+pub type Game { evening: Evening, found: Set<Ending> = Set(), pub readonly has_quit: Bool = false }
 
 pub fn Game.new() -> Game { Game { evening: Evening() } }
 
-pub fn Game.is_over(self) -> Bool { @has_quit or @evening.ending is not none }
+pub fn Game.is_evening_over(self) -> Bool { @evening.ending is not none }
 
 pub fn Game.opening(self) -> Page {
   var page = Page()
@@ -55,16 +58,26 @@ pub fn Game.opening(self) -> Page {
 }
 
 pub fn Game.respond(edit self, line: Str) -> Page {
+  // For as long as it's the same evening, he keeps to his rules.
+  claim if command.parse(line) is not some(:restart) {
+    forgets_nothing((old @evening).mind, @evening.mind)
+      and gains_only_new_reasons((old @evening).mind, @evening.mind)
+  }
+
   // Only a number changes his mind, so the player can ask and look as much as they like.
-  claim command.parse(line) is some(:say(_)) or identical(@evening.mind, (old @evening).mind)
+  claim command.parse(line) is some(:say(_) | :restart)
+    or identical(@evening.mind, (old @evening).mind)
 
   // Nor does asking or looking end the game, or cost them something to say.
-  claim if command.parse(line) is not some(:say(_) | :goodnight | :quit) {
-    @is_over() == (old self).is_over() and @evening.allows_all_of(old @evening)
+  claim if command.parse(line) is not some(:say(_) | :goodnight | :restart | :quit) {
+    @has_quit == old @has_quit
+      and @evening.ending == (old @evening).ending
+      and @evening.allows_all_of(old @evening)
   }
 
   var page = Page()
   match command.parse(line) {
+    some(typed) if typed.needs_open_evening() and @is_evening_over() => page.prose(evening_is_over)
     some(:say(number)) => @say(edit page, number)
     some(:menu) => @add_menu(edit page)
     some(:beliefs) => survey.list_beliefs(edit page, @evening.mind)
@@ -73,11 +86,17 @@ pub fn Game.respond(edit self, line: Str) -> Page {
     some(:goodnight) => {
       page.prose("You say that it's getting late. \"Mind the third step,\" says Lyle.")
       @evening.end()
+      @add_what_follows(edit page)
     }
     some(:hint) => {
       advice = hints.next(@evening).words(@evening.offers())
       page.prose("Dot's voice comes down the stairs. {advice}")
     }
+    some(:restart) => {
+      @evening = Evening()
+      page = @opening()
+    }
+    some(:endings) => @list_endings(edit page)
     some(:help) => add_help(edit page)
     some(:quit) => {
       page.prose("You remember something in the oven.")
@@ -86,7 +105,6 @@ pub fn Game.respond(edit self, line: Str) -> Page {
     none => page.prose("Lyle waits politely for that to turn into something. (Try: help)")
   }
 
-  if @evening.ending is some(ending) { narration.tell_ending(edit page, ending) }
   page
 }
 
@@ -102,7 +120,15 @@ fn Game.say(edit self, edit page: Page, number: Int) {
     page.prose("That isn't one of the things on the tip of your tongue.")
   }
 
-  if not @is_over() { @add_menu(edit page) }
+  @add_what_follows(edit page)
+}
+
+// After a remark or a goodnight comes either the menu or an ending, which is then found.
+fn Game.add_what_follows(edit self, edit page: Page) {
+  ending = @evening.ending else return @add_menu(edit page)
+  @found.add(ending)
+  narration.tell_ending(edit page, ending)
+  page.prose(evening_is_over)
 }
 
 fn Game.add_menu(self, edit page: Page) {
@@ -139,6 +165,13 @@ fn Game.ask_why(self, edit page: Page, name: Str) {
     survey.explain(edit page, @evening.mind, belief)
   } else {
     page.prose("\"Why what?\" (Use a name from the list of beliefs, as in: why tape)")
+  }
+}
+
+fn Game.list_endings(self, edit page: Page) {
+  page.prose("Endings found: {@found.size} of {Ending.all.size}. (For a nudge, type: clue NUMBER)")
+  for at, ending in Ending.all {
+    page.item("{at + 1}. ".pad_start(5), if @found.has(ending) { ending.title } else { "?" })
   }
 }
 

@@ -37,18 +37,53 @@ test "a hint gives the number to type" {
   expect answer(["4"]).starts_with("You say, \"Tell me again")
 }
 
+test "after an ending, one line answers whatever would carry the evening on" {
+  line = each("1", "0", "say", "say 2", "", "look", "look door", "hint", "goodnight")
+  expect answer(["goodnight", line])
+    == "The evening is over. (Type: restart, back NAME, endings, quit)"
+}
+
+test "after an ending, the other commands answer as they did before it" {
+  line = each("beliefs", "why tape", "why", "restart", "help", "quit", "push boat")
+  expect answer(["1", "goodnight", line]) == answer(["1", line])
+}
+
+test "restart begins a fresh evening, with the opening" {
+  var game = Game()
+  for line in ["1", "look door", "1", "1"] { _ = game.respond(line) }
+  expect game.respond("restart") == Game().opening() and game == Game()
+}
+
+const to_the_winch: List<Str> = ["6", "2", "1", "goodnight"]
+
+test "each ending counts once, and outlasts a restart" {
+  expect answer(["endings"]).starts_with("Endings found: 0 of 13.")
+  expect answer(to_the_winch + ["restart", "goodnight", "restart", "goodnight", "endings"])
+    == "Endings found: 2 of 13. (For a nudge, type: clue NUMBER) 1. Somehow 2. ? 3. The Winch "
+      + "4. ? 5. ? 6. ? 7. ? 8. ? 9. ? 10. ? 11. ? 12. ? 13. ?"
+}
+
 type Choice = Int where 1 <= it <= 8
-type Input = say(Choice) | why(Belief) | look(Thing) | beliefs | hint | help | noise(Text)
+
+type Input =
+  | say(Choice)
+  | why(Belief)
+  | look(Thing)
+  | beliefs
+  | hint
+  | restart
+  | endings
+  | help
+  | noise(Text)
 
 test "any line gets an answer that fits an 80-column terminal" (inputs: List<Input>) {
   var game = Game()
   for input in inputs + [Input.noise("goodnight")] {
-    if game.is_over() { break }
     page = game.respond(match input {
       :say(number) => "{number}"
       :why(belief) => "why {belief.name}"
       :look(thing) => "look {thing.name}"
-      :beliefs | :hint | :help => "{input.name}"
+      :beliefs | :hint | :restart | :endings | :help => "{input.name}"
       :noise(text) => text
     })
 

@@ -17,7 +17,7 @@ fn show(page: Page) {
 fn play() {
   var game = Game.new(), input = io.stdin()
   show(game.opening())
-  while not game.is_over() {
+  while not game.has_quit {
     line = input.read_line() else return
     show(game.respond(line.utf8_lossy()))
   }

@@ -26,11 +26,12 @@ test "it puts up with bad bytes, and with input that just ends" with scenarios {
   })
 }
 
-test "an ending is the last thing printed, whatever is typed after it" with scenarios {
+test "it goes on reading after an ending" with scenarios {
   with_game(() => {
-    outcome = run_command("", input: "goodnight\nbeliefs\n")
+    outcome = run_command("", input: "goodnight\n1\n")
+    over = "The evening is over. (Type: restart, back NAME, endings, quit)\n\n"
     expect outcome.exit_code == 0
-    expect outcome.stdout.ends_with("THE END: Somehow (ending 1 of 13)\n\n")
+    expect outcome.stdout.ends_with("THE END: Somehow (ending 1 of 13)\n\n{over}\n{over}")
   })
 }
 

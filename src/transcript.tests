@@ -87,7 +87,8 @@ fn check_menu(page: Page, menu: [Remark]) {
 
 fn check_ending(page: Page, ending: Ending) {
   last_words = "THE END: {ending.title} (ending {Int(ending) + 1} of 13)"
-  expect squeezed(page.lines).ends_with(squeezed(["* * *", ending.story(), last_words]))
+  over = "The evening is over. (Type: restart, back NAME, endings, quit)"
+  expect squeezed(page.lines).ends_with(squeezed(["* * *", ending.story(), last_words, over]))
 }
 
 fn expected_list(model: ModelEvening) -> Text {
@@ -157,7 +158,7 @@ fn Session.say(edit self, at: Int) {
   page = @game.respond("{at + 1}")
   turns = @model.say(remark)
   check_remark(page, @model, remark, turns)
-  expect @game.is_over() == @model.is_over
+  expect @game.is_evening_over() == @model.is_over
   if @model.is_over { check_ending(page, @model.ending()) } else { check_menu(page, @model.menu()) }
 }
 
@@ -214,7 +215,7 @@ fn play_at_random(seed: u32, blind_turns: Int, edit reached: Reached) {
 
     var leaving = copy session.game
     check_ending(leaving.respond("goodnight"), session.model.ending())
-    expect leaving.is_over()
+    expect leaving.is_evening_over()
     reached.endings.add(session.model.ending())
 
     var harmless = List<Int>()
