@@ -10,6 +10,7 @@ pub type Command =
   | goodnight
   | restart
   | endings
+  | clue(Int?)
   | help
   | quit
 
@@ -28,6 +29,8 @@ pub fn parse(line: Str) -> Command? {
     ["hint"] => :hint
     ["restart"] => :restart
     ["endings"] => :endings
+    ["clue", number] => :clue(number.to_int())
+    ["clue", ..] => :clue(none)
     ["help" | "?"] => :help
     ["quit" | "q" | "exit"] => :quit
     [number] | ["say", number] => :say(try number.to_int())
@@ -38,7 +41,7 @@ pub fn parse(line: Str) -> Command? {
 pub fn Command.needs_open_evening(self) -> Bool {
   match self {
     :say(_) | :menu | :look(_) | :hint | :goodnight => true
-    :beliefs | :why(_) | :restart | :endings | :help | :quit => false
+    :beliefs | :why(_) | :restart | :endings | :clue(_) | :help | :quit => false
   }
 }
 

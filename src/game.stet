@@ -1,6 +1,7 @@
 // Answers each line that the player types with a page of text. It uses no ports.
 import ./basement { Thing }
 import ./beliefs { Belief }
+import ./clues
 import ./command
 import ./endings { Ending }
 import ./evening { Evening }
@@ -28,6 +29,7 @@ const commands: List<(Text, Text)> = [
   ("goodnight", "go home, and let him act on what he now believes"),
   ("restart", "begin a fresh evening"),
   ("endings", "list the endings that you have found"),
+  ("clue NUMBER", "get a nudge toward that ending, as in: clue 3"),
   ("quit", "stop playing, with no ending"),
 ]
 
@@ -97,6 +99,7 @@ pub fn Game.respond(edit self, line: Str) -> Page {
       page = @opening()
     }
     some(:endings) => @list_endings(edit page)
+    some(:clue(number)) => add_clue(edit page, number)
     some(:help) => add_help(edit page)
     some(:quit) => {
       page.prose("You remember something in the oven.")
@@ -172,6 +175,14 @@ fn Game.list_endings(self, edit page: Page) {
   page.prose("Endings found: {@found.size} of {Ending.all.size}. (For a nudge, type: clue NUMBER)")
   for at, ending in Ending.all {
     page.item("{at + 1}. ".pad_start(5), if @found.has(ending) { ending.title } else { "?" })
+  }
+}
+
+fn add_clue(edit page: Page, asked_for: Int?) {
+  if asked_for is some(number) and 1 <= number <= Ending.all.size {
+    page.prose("Dot's voice comes down the stairs. \"{clues.clue(Ending.all[number - 1])}\"")
+  } else {
+    page.prose("Dot has clues for endings 1 to {Ending.all.size}.")
   }
 }
 

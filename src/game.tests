@@ -63,6 +63,18 @@ test "each ending counts once, and outlasts a restart" {
       + "4. ? 5. ? 6. ? 7. ? 8. ? 9. ? 10. ? 11. ? 12. ? 13. ?"
 }
 
+test "a clue goes by its ending's number, found or not" {
+  ending = each(Ending.all)
+  line = "Clue {Int(ending) + 1}"
+  expect answer([line]) == "Dot's voice comes down the stairs. \"{clues.clue(ending)}\""
+  expect answer(["goodnight", line]) == answer([line])
+}
+
+test "anything but one number from 1 to 13 gets no clue" {
+  rest = each("", "0", "14", "-1", "1 2", "ending 1", "one", "1.5", "-9223372036854775808")
+  expect answer(["clue {rest}"]) == "Dot has clues for endings 1 to 13."
+}
+
 type Choice = Int where 1 <= it <= 8
 
 type Input =
@@ -73,6 +85,7 @@ type Input =
   | hint
   | restart
   | endings
+  | clue(u8)
   | help
   | noise(Text)
 
@@ -84,6 +97,7 @@ test "any line gets an answer that fits an 80-column terminal" (inputs: List<Inp
       :why(belief) => "why {belief.name}"
       :look(thing) => "look {thing.name}"
       :beliefs | :hint | :restart | :endings | :help => "{input.name}"
+      :clue(number) => "clue {number % 15}"
       :noise(text) => text
     })
 

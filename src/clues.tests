@@ -1,0 +1,71 @@
+import ./beliefs { Belief }
+import ./evening { Evening }
+import ./playing { after, is_offered, losing_oak_twice, play, to_the_door }
+
+test "each ending has a clue of its own, which gives away no title" {
+  clues = Ending.all.map(ending => clue(ending).lower_ascii())
+  expect Set.of(clues).size == 13
+  for ending in Ending.all {
+    title = ending.title.lower_ascii()
+    expect not clues.any(words => words.contains(title.trim_prefix("the ")))
+  }
+}
+
+// Asks what gives, and then talks him out of each plan until he gives up `way`.
+fn talk_him_down_to(edit evening: Evening, way: Belief) {
+  play(edit evening, ["what gives"])
+  for _ in 0..5 {
+    if not evening.mind.holds(way) { return }
+    objections: List<Str> = ["peaches", "wrens", "which plank", "making you"]
+    play(edit evening, objections.filter(phrase => is_offered(evening, phrase)))
+  }
+}
+
+// Does what the clue says. Where it leaves something open, this tries it each way.
+fn follow_clue(ending: Ending) -> Evening {
+  doubting_tape: List<Str> = ["put a tape", "Which is more"] + to_the_door
+  doubting_sums: List<Str> = ["carpet"] + doubting_tape
+  var evening = after(match ending {
+    :somehow => []
+    :consistent => ["Take it from me", "furnace", "put a tape", "Which is more", "Pick two"]
+    :winch => ["butter", "furnace", "Pick two"]
+    :cot => losing_oak_twice + ["top of the stairs", "One of you"]
+    :by_eye => each(doubting_tape, doubting_sums)
+    :blocks | :boat_door => to_the_door
+    else => each(to_the_door, doubting_tape, doubting_sums)
+  })
+
+  if ending is :thirty_two | :flood | :jacks | :by_eye | :best_room and each(false, true) {
+    play(edit evening, ["wall", "beam"])
+  }
+
+  if ending is :thirty_two | :flood | :jacks | :boat_door and each(false, true) {
+    play(edit evening, ["stairs", "cushion"])
+  }
+
+  match ending {
+    :somehow | :consistent | :winch | :cot | :thirty_two => {}
+    :flood => play(edit evening, ["what gives"])
+    :jacks => play(edit evening, ["what gives", "peaches"])
+    :saw => play(edit evening, ["what gives", "peaches", "wrens"])
+    :by_eye | :blocks => talk_him_down_to(edit evening, :wall)
+    :boat_door => {
+      play(edit evening, ["wall", "beam"])
+      talk_him_down_to(edit evening, :wall)
+    }
+    :tarp => talk_him_down_to(edit evening, :float)
+    :best_room => {
+      play(edit evening, ["stairs", "cushion"])
+      talk_him_down_to(edit evening, :float)
+    }
+  }
+
+  evening
+}
+
+test "following a clue gets its ending" {
+  ending = each(Ending.all)
+  var evening = follow_clue(ending)
+  evening.end()
+  expect evening.ending == ending
+}
