@@ -8,6 +8,8 @@ pub type Command =
   | look(Text)
   | hint
   | goodnight
+  | mark(Text)
+  | back(Text)
   | restart
   | endings
   | clue(Int?)
@@ -27,6 +29,10 @@ pub fn parse(line: Str) -> Command? {
     ["look" | "l" | "examine" | "x", ..] => :look(subject)
     ["goodnight" | "leave"] | ["good", "night"] => :goodnight
     ["hint"] => :hint
+    ["mark", name] => :mark(name)
+    ["mark", ..] => :mark("")
+    ["back", name] => :back(name)
+    ["back", ..] => :back("")
     ["restart"] => :restart
     ["endings"] => :endings
     ["clue", number] => :clue(number.to_int())
@@ -40,8 +46,8 @@ pub fn parse(line: Str) -> Command? {
 
 pub fn Command.needs_open_evening(self) -> Bool {
   match self {
-    :say(_) | :menu | :look(_) | :hint | :goodnight => true
-    :beliefs | :why(_) | :restart | :endings | :clue(_) | :help | :quit => false
+    :say(_) | :menu | :look(_) | :hint | :goodnight | :mark(_) => true
+    :beliefs | :why(_) | :back(_) | :restart | :endings | :clue(_) | :help | :quit => false
   }
 }
 

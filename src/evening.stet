@@ -30,6 +30,8 @@ pub data Sacrifice { revision: Revision, is_repeat: Bool, theory: Belief? }
 
 pub fn Evening.new() -> Evening { Evening { mind: lyle.first_mind() } }
 
+pub fn Evening.faces_door(self) -> Bool { not @mind.holds(:fit) }
+
 pub fn Evening.offers(self) -> List<Remark> { script.remarks.filter(remark => @can_say(remark)) }
 
 fn Evening.can_say(self, remark: Remark) -> Bool {

@@ -27,6 +27,9 @@ const commands: List<(Text, Text)> = [
   ("look THING", "look at something, as in: look door"),
   ("hint", "get advice from upstairs"),
   ("goodnight", "go home, and let him act on what he now believes"),
+  ("mark NAME", "remember the evening as it stands, as in: mark quiz"),
+  ("back NAME", "return to that mark. The mark door is set for you when he faces the door"),
+  ("back", "list your marks"),
   ("restart", "begin a fresh evening"),
   ("endings", "list the endings that you have found"),
   ("clue NUMBER", "get a nudge toward that ending, as in: clue 3"),
@@ -46,7 +49,15 @@ const labels: List<(Text, Text)> = [
 
 const evening_is_over = "The evening is over. (Type: restart, back NAME, endings, quit)"
 
-pub type Game { evening: Evening, found: Set<Ending> = Set(), pub readonly has_quit: Bool = false }
+// The one mark that the game sets, and that the player can't.
+const door_mark = "door"
+
+pub type Game {
+  evening: Evening,
+  marks: Map<Text, Evening> = Map(),
+  found: Set<Ending> = Set(),
+  pub readonly has_quit: Bool = false,
+}
 
 pub fn Game.new() -> Game { Game { evening: Evening() } }
 
@@ -61,17 +72,17 @@ pub fn Game.opening(self) -> Page {
 
 pub fn Game.respond(edit self, line: Str) -> Page {
   // For as long as it's the same evening, he keeps to his rules.
-  claim if command.parse(line) is not some(:restart) {
+  claim if command.parse(line) is not some(:back(_) | :restart) {
     forgets_nothing((old @evening).mind, @evening.mind)
       and gains_only_new_reasons((old @evening).mind, @evening.mind)
   }
 
   // Only a number changes his mind, so the player can ask and look as much as they like.
-  claim command.parse(line) is some(:say(_) | :restart)
+  claim command.parse(line) is some(:say(_) | :back(_) | :restart)
     or identical(@evening.mind, (old @evening).mind)
 
   // Nor does asking or looking end the game, or cost them something to say.
-  claim if command.parse(line) is not some(:say(_) | :goodnight | :restart | :quit) {
+  claim if command.parse(line) is not some(:say(_) | :goodnight | :back(_) | :restart | :quit) {
     @has_quit == old @has_quit
       and @evening.ending == (old @evening).ending
       and @evening.allows_all_of(old @evening)
@@ -94,6 +105,12 @@ pub fn Game.respond(edit self, line: Str) -> Page {
       advice = hints.next(@evening).words(@evening.offers())
       page.prose("Dot's voice comes down the stairs. {advice}")
     }
+    some(:mark(name)) => if is_mark_name(name) and name != door_mark {
+      @set_mark(edit page, name)
+    } else {
+      page.prose("A mark needs one name of 1 to 20 letters or digits, other than door.")
+    }
+    some(:back(name)) => @go_back(edit page, name)
     some(:restart) => {
       @evening = Evening()
       page = @opening()
@@ -115,10 +132,12 @@ fn Game.say(edit self, edit page: Page, number: Int) {
   offers = @evening.offers()
   if 1 <= number <= offers.size {
     remark = offers[number - 1]
+    had_faced_door = @evening.faces_door()
 
     // allow(slow-guard): it runs once for each line typed, over a few dozen reasons.
     sacrifices = @evening.say(remark)
     narration.tell(edit page, remark, sacrifices, @evening)
+    if @evening.faces_door() and not had_faced_door { @set_mark(edit page, door_mark) }
   } else {
     page.prose("That isn't one of the things on the tip of your tongue.")
   }
@@ -168,6 +187,27 @@ fn Game.ask_why(self, edit page: Page, name: Str) {
     survey.explain(edit page, @evening.mind, belief)
   } else {
     page.prose("\"Why what?\" (Use a name from the list of beliefs, as in: why tape)")
+  }
+}
+
+fn is_mark_name(name: Str) -> Bool {
+  1 <= name.size <= 20 and name.bytes.all(byte => byte is 'a'..='z' | '0'..='9')
+}
+
+fn Game.set_mark(edit self, edit page: Page, name: Str) {
+  @marks[name] = @evening
+  page.prose("Marked: {name}. (To return, type: back {name})")
+}
+
+fn Game.go_back(edit self, edit page: Page, name: Str) {
+  if @marks.get(name) is some(marked) {
+    @evening = marked
+    page.prose("Back at {name}. Lyle hasn't heard the rest.")
+    @add_menu(edit page)
+  } else if @marks.is_empty() {
+    page.prose("You have no marks to go back to.")
+  } else {
+    page.prose("You could go back to: {@marks.keys().sorted().join(", ")}.")
   }
 }
 

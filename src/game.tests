@@ -8,6 +8,12 @@ fn answer(lines: [Str]) -> Text {
   text
 }
 
+fn after(lines: [Str]) -> Game {
+  var game = Game()
+  for line in lines { _ = game.respond(line) }
+  game
+}
+
 test "a drop shows what was weighed, what fell and what he took up" {
   told = answer(["1", "1", "1"])
   expect told.contains("Weighs: tape 7, sums 24, oak 33, wider 68, inches 69, fit 90")
@@ -38,19 +44,19 @@ test "a hint gives the number to type" {
 }
 
 test "after an ending, one line answers whatever would carry the evening on" {
-  line = each("1", "0", "say", "say 2", "", "look", "look door", "hint", "goodnight")
+  line =
+    each("1", "0", "say", "say 2", "", "look", "look door", "hint", "goodnight", "mark a", "mark")
   expect answer(["goodnight", line])
     == "The evening is over. (Type: restart, back NAME, endings, quit)"
 }
 
 test "after an ending, the other commands answer as they did before it" {
-  line = each("beliefs", "why tape", "why", "restart", "help", "quit", "push boat")
+  line = each("beliefs", "why tape", "why", "back", "restart", "help", "quit", "push boat")
   expect answer(["1", "goodnight", line]) == answer(["1", line])
 }
 
 test "restart begins a fresh evening, with the opening" {
-  var game = Game()
-  for line in ["1", "look door", "1", "1"] { _ = game.respond(line) }
+  var game = after(["1", "look door", "1", "1"])
   expect game.respond("restart") == Game().opening() and game == Game()
 }
 
@@ -75,6 +81,64 @@ test "anything but one number from 1 to 13 gets no clue" {
   expect answer(["clue {rest}"]) == "Dot has clues for endings 1 to 13."
 }
 
+test "a mark's name is 1 to 20 ASCII letters or digits, read in lower case" {
+  (typed, name) = each(
+    ("A", "a"),
+    ("7", "7"),
+    ("Doors", "doors"),
+    ("ABCDEFGHIJ0123456789", "abcdefghij0123456789"),
+  )
+  expect answer(["mark {typed}"]) == "Marked: {name}. (To return, type: back {name})"
+  expect answer(["mark {name}", "back {typed}"]).starts_with("Back at {name}. Lyle hasn't heard")
+}
+
+test "any other name is refused, and so is door" {
+  name = each("", "door", "DOOR", "two words", "a-b", "a_b", "café", "abcdefghij0123456789x")
+  expect answer(["mark {name}"])
+    == "A mark needs one name of 1 to 20 letters or digits, other than door."
+
+  expect answer(["mark {name}", "back"]) == "You have no marks to go back to."
+}
+
+test "back with anything but one mark's name lists the marks, and changes nothing" {
+  lines: List<Str> = ["mark b", "mark a", "mark 9", "1", "mark 10", "mark b", "1"]
+  line = each("back", "back c", "back door", "back a b", "back to a")
+  expect answer(lines + [line]) == "You could go back to: 10, 9, a, b."
+  expect after(lines + [line]) == after(lines)
+}
+
+test "back puts the whole evening back, as often as it's asked, even after an ending or a restart" {
+  before: List<Str> = ["1", "look door", "1", "mark a"]
+  detour: List<Str> = ["1", "look bench", "4", each("say", "goodnight", "restart"), "back a"]
+  expect after(before + detour).evening == after(before).evening
+  expect after(before + detour + detour).evening == after(before).evening
+}
+
+test "using a name again moves its mark" {
+  expect after(["mark a", "1", "mark a", "1", "back a"]).evening == after(["1"]).evening
+}
+
+const to_the_door: List<Str> = [
+  "3", "1", "look door", "4", "look bench", "4", "look boat", "4", "6", "6", "2",
+]
+
+test "the mark door is set just after he faces it, and at no other time" {
+  marked = "Marked: door. (To return, type: back door)"
+  expect answer(to_the_door).contains("never going to work.\" {marked} You could say:")
+  expect after(to_the_door[..to_the_door.size - 1]).marks.is_empty()
+
+  later: List<Str> = to_the_door + ["look wall", "2", "0", "back door", "2", "goodnight", "restart"]
+  expect after(later + ["back door"]).evening == after(to_the_door).evening
+  expect not answer(to_the_door + [each("0", "2", "back door")]).contains("Marked")
+}
+
+test "the mark door moves whenever he faces it again" {
+  again: List<Str> = ["look wall"] + to_the_door
+  both: List<Str> = to_the_door + ["restart"] + again
+  expect answer(both).contains("Marked: door.")
+  expect after(both + ["back door"]).evening == after(again).evening
+}
+
 type Choice = Int where 1 <= it <= 8
 
 type Input =
@@ -83,6 +147,8 @@ type Input =
   | look(Thing)
   | beliefs
   | hint
+  | mark(u8)
+  | back(u8)
   | restart
   | endings
   | clue(u8)
@@ -98,6 +164,8 @@ test "any line gets an answer that fits an 80-column terminal" (inputs: List<Inp
       :look(thing) => "look {thing.name}"
       :beliefs | :hint | :restart | :endings | :help => "{input.name}"
       :clue(number) => "clue {number % 15}"
+      :mark(number) => "mark {number % 3}"
+      :back(number) => "back {number % 3}"
       :noise(text) => text
     })
 
