@@ -11,8 +11,8 @@ import ./support { Reason, is_backed }
 pub type Evening {
   pub readonly mind: Mind,
   pub readonly ending: Ending? = none,
-  said: Set<Text> = Set(),
-  seen: Set<Thing> = Set(),
+  pub readonly said: Set<Text> = Set(),
+  pub readonly seen: Set<Thing> = Set(),
   eased: Set<Belief> = Set(),
   sacrificed: Set<Belief> = Set(),
 }

@@ -1,0 +1,51 @@
+import random
+import ./playing { after, losing_oak_twice, to_the_door }
+
+fn check_replay(evening: Evening) {
+  replayed = Record.of(evening).replay()
+  expect replayed == evening
+
+  // `==` ignores the order of a Set, and a record doesn't.
+  expect replayed.map(each => Record.of(each)) == Record.of(evening)
+}
+
+test "every point of an evening plays again exactly, whenever the looking was done" (seed: u32) {
+  var evening = Evening(), rng = random.new(seed)
+  check_replay(evening)
+  while rng.choice(evening.offers()) is some(remark) {
+    if rng.below(3) == 0 { evening.look(Thing.all[rng.below(Thing.all.size)]) }
+    check_replay(evening)
+    _ = evening.say(remark)
+    check_replay(evening)
+
+    var left = copy evening
+    left.end()
+    check_replay(left)
+  }
+}
+
+test "a record that no play could have made is refused" {
+  real = Record.of(after(to_the_door))
+  cot = Record.of(after(losing_oak_twice + ["top of the stairs", "One of you"]))
+  expect real.replay() is not none and cot.replay() is not none
+
+  forged = each(
+    Record { ..real, said: real.said + ["Nice boat."] },
+    Record { ..real, said: real.said + [real.said[0]] },
+    Record { ..real, said: real.said.reversed() },
+    Record { ..real, seen: [] },
+    Record { ..real, seen: real.seen + real.seen },
+    Record { ..real, ending: :best_room },
+    Record { ..cot, ending: none },
+    Record { ..cot, said: cot.said + ["Whatever became of Miss Halvorsen?"] },
+  )
+
+  expect forged.replay() is none
+}
+
+test "he has just faced the door only until the next remark" {
+  expect has_just_faced_door(after(to_the_door))
+  expect not has_just_faced_door(after(to_the_door + ["what gives"]))
+  expect not has_just_faced_door(after(to_the_door[..to_the_door.size - 1]))
+  expect not has_just_faced_door(Evening())
+}
