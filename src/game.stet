@@ -9,6 +9,7 @@ import ./hints
 import ./mind { forgets_nothing, gains_only_new_reasons }
 import ./narration
 import ./page { Page }
+import ./record
 import ./survey
 
 const introduction = """
@@ -53,13 +54,33 @@ const evening_is_over = "The evening is over. (Type: restart, back NAME, endings
 const door_mark = "door"
 
 pub type Game {
-  evening: Evening,
-  marks: Map<Text, Evening> = Map(),
-  found: Set<Ending> = Set(),
+  pub readonly evening: Evening,
+  pub readonly marks: Map<Text, Evening> = Map(),
+  pub readonly found: Set<Ending> = Set(),
   pub readonly has_quit: Bool = false,
 }
 
 pub fn Game.new() -> Game { Game { evening: Evening() } }
+
+// Puts a game back together. Returns none if no play could have left it with these parts.
+pub fn Game.resume(
+  take evening: Evening,
+  take marks: Map<Text, Evening>,
+  take found: Set<Ending>,
+) -> Game? {
+  if evening.ending is some(ending) and not found.has(ending) { return none }
+  if marks.any((name, marked) => not is_mark_name(name) or marked.ending is not none) {
+    return none
+  }
+
+  if marks.get(door_mark) is some(marked) {
+    if not record.has_just_faced_door(marked) { return none }
+  } else if evening.faces_door() or marks.any((_, marked) => marked.faces_door()) {
+    return none
+  }
+
+  Game { evening, marks, found }
+}
 
 pub fn Game.is_evening_over(self) -> Bool { @evening.ending is not none }
 

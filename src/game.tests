@@ -1,3 +1,5 @@
+import ./playing { typed_to_the_door }
+
 // Types each line, and returns the answer to the last with its wrapping undone.
 fn answer(lines: [Str]) -> Text {
   var game = Game(), text = ""
@@ -118,23 +120,20 @@ test "using a name again moves its mark" {
   expect after(["mark a", "1", "mark a", "1", "back a"]).evening == after(["1"]).evening
 }
 
-const to_the_door: List<Str> = [
-  "3", "1", "look door", "4", "look bench", "4", "look boat", "4", "6", "6", "2",
-]
-
 test "the mark door is set just after he faces it, and at no other time" {
   marked = "Marked: door. (To return, type: back door)"
-  expect answer(to_the_door).contains("never going to work.\" {marked} You could say:")
-  expect after(to_the_door[..to_the_door.size - 1]).marks.is_empty()
+  expect answer(typed_to_the_door).contains("never going to work.\" {marked} You could say:")
+  expect after(typed_to_the_door[..typed_to_the_door.size - 1]).marks.is_empty()
 
-  later: List<Str> = to_the_door + ["look wall", "2", "0", "back door", "2", "goodnight", "restart"]
-  expect after(later + ["back door"]).evening == after(to_the_door).evening
-  expect not answer(to_the_door + [each("0", "2", "back door")]).contains("Marked")
+  later: List<Str> =
+    typed_to_the_door + ["look wall", "2", "0", "back door", "2", "goodnight", "restart"]
+  expect after(later + ["back door"]).evening == after(typed_to_the_door).evening
+  expect not answer(typed_to_the_door + [each("0", "2", "back door")]).contains("Marked")
 }
 
 test "the mark door moves whenever he faces it again" {
-  again: List<Str> = ["look wall"] + to_the_door
-  both: List<Str> = to_the_door + ["restart"] + again
+  again: List<Str> = ["look wall"] + typed_to_the_door
+  both: List<Str> = typed_to_the_door + ["restart"] + again
   expect answer(both).contains("Marked: door.")
   expect after(both + ["back door"]).evening == after(again).evening
 }

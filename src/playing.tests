@@ -25,6 +25,11 @@ pub const to_the_door: List<Str> = [
   "find oak", "furnace",
 ]
 
+// The same way, as the lines that a player would type.
+pub const typed_to_the_door: List<Str> = [
+  "3", "1", "look door", "4", "look bench", "4", "look boat", "4", "6", "6", "2",
+]
+
 // A way to lose for good a belief that every argument about the door needs.
 pub const losing_oak_twice: List<Str> = [
   "butter", "furnace", "Pick two", "duck", "she's soft", "mallet", "which floor", "lighting",
