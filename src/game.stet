@@ -12,8 +12,9 @@ import ./page { Page }
 import ./record
 import ./survey
 
+const title = "IT WILL FIT SOMEHOW"
+
 const introduction = """
-  IT WILL FIT SOMEHOW
   Dot from next door catches you at the mailbox. "He's put the last coat on," she says. "He wants to launch on Saturday. Would you go down and have a word? I'd do it, but I have to live here."
   So here you are in Lyle's basement, with Lyle, and a twenty-foot boat called the Eventually. She took him eleven years and she is beautiful. Behind her is a door, of the sort that you would use for a person.
   Lyle spent thirty-one years with County Weights and Measures, and he cannot abide a contradiction. Show him one and he will give up a belief on the spot. It will be whichever one he can best spare.
@@ -86,8 +87,17 @@ pub fn Game.is_evening_over(self) -> Bool { @evening.ending is not none }
 
 pub fn Game.opening(self) -> Page {
   var page = Page()
+  page.prose(title)
   page.prose(introduction)
   @add_menu(edit page)
+  page
+}
+
+pub fn Game.welcome_back(self) -> Page {
+  var page = Page()
+  page.prose(title)
+  page.prose("Lyle is right where you left him.")
+  if @is_evening_over() { page.prose(evening_is_over) } else { @add_menu(edit page) }
   page
 }
 

@@ -2,29 +2,37 @@
 import cli
 import io
 import ./game { Game }
+import ./notebook_file { NotebookFile }
 import ./page { Page }
 
 // Reason with a neighbor whose boat is too big for his basement door. Type help once you're there.
-data Options {}
+data Options {
+  notebook: cli.File?,  // keep the evening, the marks and the found endings in this file
+}
 
-Options is cli.Cli
+Options is cli.Cli { notebook as "--notebook FILE" }
 
-fn show(page: Page) {
+// Saves first, so that the player is never shown what the notebook doesn't have.
+fn show(page: Page, game: Game, edit file: NotebookFile?) {
+  if edit file is some(kept) { kept.keep(game) }
   for line in page.lines { Console.print(line) }
   Console.print("")
 }
 
-fn play() {
-  var game = Game.new(), input = io.stdin()
-  show(game.opening())
+fn play(path: Path?) {
+  var file = path.map(each => NotebookFile(each))
+  resumed = if edit file is some(kept) { kept.load() } else { none }
+  var game = resumed else Game(), input = io.stdin()
+  show(if resumed is none { game.opening() } else { game.welcome_back() }, game, edit file)
   while not game.has_quit {
     line = input.read_line() else return
-    show(game.respond(line.utf8_lossy()))
+    page = game.respond(line.utf8_lossy())
+    show(page, game, edit file)
   }
 }
 
 fn main() -> u8 {
-  _ = cli.read<Options>("somehow") catch e { return cli.report(e) }
-  play() catch e { return io.report(2, "somehow: {e}") }
+  options = cli.read<Options>("somehow") catch e { return cli.report(e) }
+  play(options.notebook?.path()) catch e { return io.report(2, "somehow: {e}") }
   0
 }

@@ -1,5 +1,8 @@
 // These tests run the real main on a simulated machine.
-import server/scenarios { becomes_true, run_command, start_command }
+import server/scenarios {
+  CommandResult, becomes_true, main_host, read_file, run_command, set_disk_fault, start_command,
+  write_file,
+}
 
 fn with_game(scene: fn()) { scenarios.run(main, autostart: false, scene) }
 
@@ -45,9 +48,81 @@ test "quit, or the end of the input, gives no ending" with scenarios {
   })
 }
 
-test "it takes no arguments but --help" with scenarios {
+test "it takes no arguments but --help and --notebook FILE" with scenarios {
   with_game(() => {
     expect run_command("--help").stdout.contains("usage")
     expect run_command("boat").exit_code == 2
+    expect run_command("--notebook").exit_code == 2
+  })
+}
+
+fn with_notebook(input: Str) -> CommandResult { run_command("--notebook lyle.notes", input: input) }
+
+test "without a notebook, nothing is written" with scenarios {
+  with_game(() => {
+    changes = main_host().edit_disk(disk => disk.changes_tried)
+    expect run_command("", input: "1\nmark a\ngoodnight\nback a\n").exit_code == 0
+    expect main_host().edit_disk(disk => disk.changes_tried) == changes
+  })
+}
+
+test "a missing or empty file becomes a notebook at once, and the game opens as usual"
+    with scenarios {
+  with_game(() => {
+    if each(false, true) { write_file("lyle.notes", "") }
+    expect with_notebook("") == run_command("")
+    expect with_notebook("").stdout
+      .starts_with("\nIT WILL FIT SOMEHOW\n\nLyle is right where you left him.\n\nYou could say:\n")
+  })
+}
+
+test "a later run answers as the earlier one would have" with scenarios {
+  with_game(() => {
+    earlier = "1\nmark a\ngoodnight\nback a\nlook door\n1\n"
+    later = "1\nbeliefs\nendings\nback a\n1\n"
+    unbroken = run_command("", input: earlier + later).stdout
+    first = with_notebook(earlier).stdout
+    expect unbroken.starts_with(first)
+    expect with_notebook(later).stdout.ends_with(unbroken[first.size..])
+  })
+}
+
+test "a file that's refused is named, and left untouched" with scenarios {
+  with_game(() => {
+    _ = with_notebook("goodnight\n")
+    real = read_file("lyle.notes") else panic("there's no notebook")
+    contents = each("Dear Ray,\n", "\n", "{real[..real.size / 2]}", real.replace("somehow", "tarp"))
+    write_file("lyle.notes", contents)
+    outcome = with_notebook("restart\n")
+    expect outcome.exit_code == 2 and outcome.stdout == "" and outcome.stderr.contains("lyle.notes")
+    expect read_file("lyle.notes") == contents
+  })
+}
+
+test "a notebook that can't be read isn't taken for a missing one" with scenarios {
+  with_game(() => {
+    _ = with_notebook("goodnight\n")
+    before = read_file("lyle.notes")
+    main_host().edit_disk(disk => { disk.denied = ["lyle.notes"] })
+    outcome = with_notebook("")
+    expect outcome.exit_code == 2 and outcome.stdout == "" and outcome.stderr.contains("lyle.notes")
+    expect read_file("lyle.notes") == before
+  })
+}
+
+test "a full disk stops the game at the first change, without its answer" with scenarios {
+  with_game(() => {
+    _ = with_notebook("look door\nmark a\n1\n")
+    before = read_file("lyle.notes")
+    idle = "beliefs\nhint\nlook door\n0\nback b\nmark door\nendings\nclue 1\n"
+    answers = with_notebook(idle).stdout
+    set_disk_fault(:full)
+    outcome = with_notebook(
+      idle
+        + each("1", "look wall", "goodnight", "mark a", "mark b", "back a", "restart")
+        + "\nhelp\n"
+    )
+    expect outcome.exit_code == 2 and outcome.stdout == answers
+    expect outcome.stderr.contains("lyle.notes") and read_file("lyle.notes") == before
   })
 }
