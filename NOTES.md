@@ -1,7 +1,10 @@
 # Notes
 
 ## Open questions about the spec
-None.
+- **What if a failed save can't be taken back?** A save can fail at its last sync, with the new file
+  already in place, and the game then saves the old one again. If the disk refuses that too, the
+  notebook keeps the unanswered line, and the message says that it may have. The alternative is to
+  put the old one back without syncing, but then a power cut could empty it, against rule 9.
 
 ## Rules that must always hold
 Lyle's rules, 1 to 7, are about one evening. `back` and `restart` put another evening in its place.

@@ -1,7 +1,7 @@
 // These tests run the real main on a simulated machine.
 import server/scenarios {
-  CommandResult, becomes_true, main_host, read_file, run_command, set_disk_fault, start_command,
-  write_file,
+  CommandResult, becomes_true, main_host, power_loss, read_file, run_command, set_disk_fault,
+  start_command, write_file,
 }
 
 fn with_game(scene: fn()) { scenarios.run(main, autostart: false, scene) }
@@ -124,5 +124,52 @@ test "a full disk stops the game at the first change, without its answer" with s
     )
     expect outcome.exit_code == 2 and outcome.stdout == answers
     expect outcome.stderr.contains("lyle.notes") and read_file("lyle.notes") == before
+  })
+}
+
+test "whichever step of a save fails, the notebook has that line only if it was answered"
+    with scenarios {
+  with_game(() => {
+    _ = with_notebook("1\n")
+    before = read_file("lyle.notes")
+    greeting = with_notebook("").stdout
+    failing = each(0..10)
+    main_host().edit_disk(disk => { disk.failing_changes = [failing] })
+    outcome = with_notebook("goodnight\n")
+
+    // A save has fewer steps than that, and can do without some, such as copying the file's mode.
+    if outcome.exit_code == 0 {
+      expect outcome.stdout.contains("THE END")
+      expect with_notebook("endings\n").stdout.contains("1. Somehow")
+    } else {
+      expect outcome.exit_code == 2 and outcome.stdout == greeting
+      expect outcome.stderr.contains("lyle.notes") and read_file("lyle.notes") == before
+    }
+  })
+}
+
+test "an ending that has been shown outlasts a kill, a power cut or a failing disk" with scenarios {
+  with_game(() => {
+    _ = with_notebook("6\n2\n1\nmark cat\ngoodnight\n")
+    shown = simulate(() => with_notebook("restart\ngoodnight\nback cat\n").stdout)
+    if each(false, true) { power_loss() }
+    later = with_notebook("endings\nback\n")
+    expect later.exit_code == 0 and later.stdout.contains("You could go back to: cat.")
+    expect later.stdout.contains("3. The Winch")
+    expect later.stdout.contains("1. Somehow") or not shown.contains("THE END")
+  })
+}
+
+test "a disk that fails too badly to take a save back loses nothing, and the game says so"
+    with scenarios {
+  with_game(() => {
+    _ = with_notebook("goodnight\n")
+    set_disk_fault(:error_after(1))
+    outcome = with_notebook("restart\n")
+    expect outcome.exit_code == 2 and not outcome.stdout.contains("You could say")
+    expect outcome.stderr.contains("may have that last line")
+    set_disk_fault(:ok)
+    power_loss()
+    expect with_notebook("endings\n").stdout.contains("1. Somehow")
   })
 }

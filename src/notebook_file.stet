@@ -18,8 +18,12 @@ pub fn NotebookFile.new(path: Path) -> NotebookFile { NotebookFile { path } }
 pub fn NotebookFile.load(edit self) -> Game? {
   file = io.open(@path) catch io.Error { reason: :missing, .. } { return none }
 
-  // A pipe or a device would keep nothing.
-  if file.stat().kind is not :file { fail file.error(:not_file) }
+  match file.stat().kind {
+    :file => {}
+    :folder => fail file.error(:is_folder)
+    else => fail file.error(:not_file)  // A pipe or a device would keep nothing.
+  }
+
   if file.size() == 0 { return none }
 
   // Some other file may be too large to read whole.
@@ -37,6 +41,20 @@ pub fn NotebookFile.load(edit self) -> Game? {
 pub fn NotebookFile.keep(edit self, game: Game) {
   contents = notebook.encode(game)
   if contents == @saved { return }
-  io.save(@path, contents)
+  io.save(@path, contents) catch e {
+    @take_back(contents) catch again {
+      Log.line("somehow: the notebook may have that last line after all: {again}")
+    }
+
+    fail e
+  }
+
   @saved = contents
+}
+
+// A save can fail at its last sync, when the new file is already in place. Putting the old one back
+// has to be durable too, or a power cut could leave an empty file and lose every ending.
+fn NotebookFile.take_back(self, contents: Str) {
+  written = io.read(@path) catch io.Error { reason: :missing, .. } { return }
+  if written == contents.bytes { io.save(@path, @saved) }
 }
