@@ -1,0 +1,136 @@
+
+IT WILL FIT SOMEHOW
+
+Dot from next door catches you at the mailbox. "He's put the last coat on,"
+she says. "He wants to launch on Saturday. Would you go down and have a
+word? I'd do it, but I have to live here."
+
+So here you are in Lyle's basement, with Lyle, and a twenty-foot boat called
+the Eventually. She took him eleven years and she is beautiful. Behind her
+is a door, of the sort that you would use for a person.
+
+Lyle spent thirty-one years with County Weights and Measures, and he cannot
+abide a contradiction. Show him one and he will give up a belief on the
+spot. It will be whichever one he can best spare.
+
+"Come to see her off?" he says.
+
+You could say:
+  1. follow tape      Let's put a tape on her, and then on the door.
+  2. follow eyes      Come stand by the furnace, and look at them both at
+                      once.
+  3. follow neighbor  Take it from me. She's wider than that door.
+  4. strengthen tape  Tell me again about the time you caught the carpet
+                      warehouse.
+  5. strengthen sums  Whatever became of Miss Halvorsen?
+  6. strengthen eyes  They say you could spot a short pound of butter from
+                      across the store.
+  7. strengthen oak   Where did you find oak like this?
+  8. strengthen fit   If anyone can get her through there, Lyle, it's you.
+
+(Type a number, or: beliefs, why NAME, look, hint, goodnight, help)
+
+
+You say, "Let's put a tape on her, and then on the door."
+
+You get the dumb end. "Eighty-eight inches," he says, with pride. "And
+thirty-two." He writes both on his cuff, a good way apart.
+
+  | Concludes:   The boat is 88 inches and the door is 32. (inches 69)
+
+You could say:
+  1. follow inches    Which is more, Lyle, eighty-eight or thirty-two?
+  2. follow eyes      Come stand by the furnace, and look at them both at
+                      once.
+  3. follow neighbor  Take it from me. She's wider than that door.
+  4. strengthen tape  Tell me again about the time you caught the carpet
+                      warehouse.
+  5. strengthen sums  Whatever became of Miss Halvorsen?
+  6. strengthen eyes  They say you could spot a short pound of butter from
+                      across the store.
+  7. strengthen oak   Where did you find oak like this?
+  8. strengthen fit   If anyone can get her through there, Lyle, it's you.
+
+(Type a number, or: beliefs, why NAME, look, hint, goodnight, help)
+
+
+You say, "Which is more, Lyle, eighty-eight or thirty-two?"
+
+"Eighty-eight, by fifty-six. So she's wider than the door." He has always
+enjoyed a quiz. "Ask me another."
+
+  | Concludes:   The boat is wider than the door. (wider 68)
+
+You could say:
+  1. confront         She's wider than the door, she doesn't squash, and
+                      she'll fit. Pick two.
+  2. follow eyes      Come stand by the furnace, and look at them both at
+                      once.
+  3. follow neighbor  Take it from me. She's wider than that door.
+  4. strengthen tape  Tell me again about the time you caught the carpet
+                      warehouse.
+  5. strengthen sums  Whatever became of Miss Halvorsen?
+  6. strengthen eyes  They say you could spot a short pound of butter from
+                      across the store.
+  7. strengthen oak   Where did you find oak like this?
+  8. strengthen fit   If anyone can get her through there, Lyle, it's you.
+
+(Type a number, or: beliefs, why NAME, look, hint, goodnight, help)
+
+
+You say, "She's wider than the door, she doesn't squash, and she'll fit.
+Pick two."
+
+"Say it again slower." You say it again slower. He counts it off on three
+fingers, and looks at the fingers.
+
+"No," he agrees. "That can't stand."
+
+  | Weighs:      tape 7, sums 24, oak 33, wider 68, inches 69, fit 90
+  | Drops:       Tape measures tell the truth. (tape 7)
+  | With it:     I am five foot eleven. (height 38)
+  | With it:     The boat is 88 inches and the door is 32. (inches 69)
+  | With it:     The boat is wider than the door. (wider 68)
+  | Takes up:    Tape measures make things up. (fibs 14)
+
+"I never did trust these things," says the former Deputy Inspector of
+Weights and Measures, and drops his tape in the scrap bin. He is no longer
+any particular height.
+
+You could say:
+  1. follow eyes      Come stand by the furnace, and look at them both at
+                      once.
+  2. follow neighbor  Take it from me. She's wider than that door.
+  3. follow fibs      If tapes make things up, what did you cut her planks
+                      to?
+  4. strengthen sums  Whatever became of Miss Halvorsen?
+  5. strengthen eyes  They say you could spot a short pound of butter from
+                      across the store.
+  6. strengthen oak   Where did you find oak like this?
+  7. strengthen fit   If anyone can get her through there, Lyle, it's you.
+
+(Type a number, or: beliefs, why NAME, look, hint, goodnight, help)
+
+
+Every tool hangs inside its own painted outline. Tacked above them is a
+postcard of a ship in a bottle. The back says THINKING OF YOU - RAY. There
+is one for each year.
+
+That gives you something to say.
+
+You could say:
+  1. follow eyes      Come stand by the furnace, and look at them both at
+                      once.
+  2. follow neighbor  Take it from me. She's wider than that door.
+  3. follow fibs      If tapes make things up, what did you cut her planks
+                      to?
+  4. ease fit         Never mind Ray. I've had a sofa stuck on my stairs
+                      since 2019.
+  5. strengthen sums  Whatever became of Miss Halvorsen?
+  6. strengthen eyes  They say you could spot a short pound of butter from
+                      across the store.
+  7. strengthen oak   Where did you find oak like this?
+  8. strengthen fit   If anyone can get her through there, Lyle, it's you.
+
+(Type a number, or: beliefs, why NAME, look, hint, goodnight, help)
+

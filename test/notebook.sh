@@ -1,0 +1,47 @@
+#!/bin/sh
+# Plays the built program, $PROGRAM, and compares all that it prints with the owner's cases.
+set -eu
+cases=$(dirname "$0")/cases
+
+# check NAME INPUT [ARGUMENT...]
+check() {
+  name=$1 input=$2
+  shift 2
+  printf "$input" | "$PROGRAM" "$@" > out
+  diff "$cases/$name.txt" out
+}
+
+check_refused() {
+  status=0
+  echo 1 | "$PROGRAM" --notebook "$1" > out 2> err || status=$?
+  if [ "$status" -ne 2 ] || [ -s out ] || ! grep -qF -- "$1" err; then
+    echo "expected $1 to be refused, but got $status: $(cat out err)"
+    exit 1
+  fi
+}
+
+check after_an_ending 'back door\ngoodnight\n1\n\nlook door\nhint\nmark late\ngoodnight\nrestart\ngoodnight\nendings\nclue 14\nquit\nendings\n'
+check marks '1\n1\nmark Quiz\nmark door\nmark two words\nmark\nlook door\n1\nmark 2nd\nwhy tape\nback QUIZ\nwhy tape\nback nowhere\nrestart\nback 2nd\nwhy tape\n'
+check first_run '1\n1\n1\nlook bench\n' --notebook lyle.notes
+check second_run '1\nrestart\n3\n1\nlook door\n4\nlook bench\n4\nlook boat\n4\n6\n6\n2\n2\ngoodnight\n' --notebook lyle.notes
+check third_run 'back\nback door\nlook wall\n3\n2\n2\n2\n3\nendings\nquit\n' --notebook lyle.notes
+: > lyle.notes
+check empty_file 'back\nclue\nquit\n' --notebook lyle.notes
+
+printf 'Dear Ray,\nSix pounds two.\n' > letter.txt
+check_refused letter.txt
+printf 'Dear Ray,\nSix pounds two.\n' | cmp - letter.txt
+check_refused nowhere/lyle.notes
+
+# Nor is anything read that could keep the game waiting, or couldn't keep a notebook.
+mkdir folder
+mkfifo pipe
+for name in folder pipe /dev/zero /dev/null; do check_refused "$name"; done
+
+# There's no limit on marks. These are all past the door.
+{
+  printf '%s\n' 3 1 'look door' 4 'look bench' 4 'look boat' 4 6 6 2
+  seq -f 'mark m%g' 500
+} | "$PROGRAM" --notebook many.notes > out
+printf 'restart\nback m500\n2\ngoodnight\n' | "$PROGRAM" --notebook many.notes > out
+grep -qF 'THE END: Inland Waters' out
