@@ -60,6 +60,8 @@ pub type Game {
   pub readonly found: Set<Ending> = Set(),
   pub readonly has_quit: Bool = false,
 }
+  claim if @evening.ending is some(ending) { @found.has(ending) }
+  claim every _, marked in @marks { marked.ending is none }
 
 pub fn Game.new() -> Game { Game { evening: Evening() } }
 
@@ -119,6 +121,38 @@ pub fn Game.respond(edit self, line: Str) -> Page {
       and @evening.allows_all_of(old @evening)
   }
 
+  // No ending or mark is ever lost, and an ending is found only by coming to it.
+  claim every name, _ in old @marks { @marks.has(name) }
+  claim every ending: Ending {
+    @found.has(ending) == ((old @found).has(ending) or @evening.ending == ending)
+  }
+
+  // A mark is the evening as it stands, and moves only when it's set again.
+  claim if command.parse(line) is some(:mark(name)) and is_mark_name(name) and name != door_mark {
+    @is_evening_over() or identical(@marks.get(name), some(old @evening))
+  }
+
+  claim if @evening.faces_door() and not (old @evening).faces_door() and not @is_evening_over() {
+    command.parse(line) is some(:back(_) | :restart)
+      or identical(@marks.get(door_mark), some(@evening))
+  }
+
+  claim every name, marked in @marks {
+    identical((old @marks).get(name), some(marked))
+      or if name == door_mark {
+        command.parse(line) is some(:say(_))
+          and marked.faces_door()
+          and not (old @evening).faces_door()
+      } else {
+        command.parse(line) is some(:mark(typed)) and typed == name
+      }
+  }
+
+  // Going back gives exactly the evening that was marked, or else changes nothing.
+  claim if command.parse(line) is some(:back(name)) {
+    identical(self, Game { ..old self, evening: (old @marks).get(name) else old @evening })
+  }
+
   var page = Page()
   match command.parse(line) {
     some(typed) if typed.needs_open_evening() and @is_evening_over() => page.prose(evening_is_over)
@@ -130,6 +164,7 @@ pub fn Game.respond(edit self, line: Str) -> Page {
     some(:goodnight) => {
       page.prose("You say that it's getting late. \"Mind the third step,\" says Lyle.")
       @evening.end()
+      note_ending(edit @found, @evening)
       @add_what_follows(edit page)
     }
     some(:hint) => {
@@ -167,8 +202,11 @@ fn Game.say(edit self, edit page: Page, number: Int) {
 
     // allow(slow-guard): it runs once for each line typed, over a few dozen reasons.
     sacrifices = @evening.say(remark)
+    note_ending(edit @found, @evening)
     narration.tell(edit page, remark, sacrifices, @evening)
-    if @evening.faces_door() and not had_faced_door { @set_mark(edit page, door_mark) }
+    if @evening.faces_door() and not had_faced_door and not @is_evening_over() {
+      @set_mark(edit page, door_mark)
+    }
   } else {
     page.prose("That isn't one of the things on the tip of your tongue.")
   }
@@ -176,10 +214,13 @@ fn Game.say(edit self, edit page: Page, number: Int) {
   @add_what_follows(edit page)
 }
 
-// After a remark or a goodnight comes either the menu or an ending, which is then found.
-fn Game.add_what_follows(edit self, edit page: Page) {
+fn note_ending(edit found: Set<Ending>, evening: Evening) {
+  if evening.ending is some(ending) { found.add(ending) }
+}
+
+// After a remark or a goodnight comes either the menu or an ending.
+fn Game.add_what_follows(self, edit page: Page) {
   ending = @evening.ending else return @add_menu(edit page)
-  @found.add(ending)
   narration.tell_ending(edit page, ending)
   page.prose(evening_is_over)
 }
@@ -226,6 +267,8 @@ fn is_mark_name(name: Str) -> Bool {
 }
 
 fn Game.set_mark(edit self, edit page: Page, name: Str) {
+  proved require @evening.ending is none
+
   @marks[name] = @evening
   page.prose("Marked: {name}. (To return, type: back {name})")
 }

@@ -12,8 +12,12 @@ data Options {
 
 Options is cli.Cli { notebook as "--notebook FILE" }
 
+claim never uses Console.print except [show, cli.read, cli.report]
+
 // Saves first, so that the player is never shown what the notebook doesn't have.
 fn show(page: Page, game: Game, edit file: NotebookFile?) {
+  claim before Console.print(_) { old file is none or NotebookFile.keep returned _ }
+
   if edit file is some(kept) { kept.keep(game) }
   for line in page.lines { Console.print(line) }
   Console.print("")

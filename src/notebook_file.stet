@@ -39,6 +39,11 @@ pub fn NotebookFile.load(edit self) -> Game? {
 
 // Writes only if the game has changed.
 pub fn NotebookFile.keep(edit self, game: Game) {
+  claim if succeeds { @saved == notebook.encode(game) } else { @saved == old @saved }
+  claim if succeeds {
+    @saved == old @saved or (io.save returned _ and io.save never failed)
+  }
+
   contents = notebook.encode(game)
   if contents == @saved { return }
   io.save(@path, contents) catch e {
