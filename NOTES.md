@@ -58,6 +58,7 @@ Lyle's rules, 1 to 7, are about one evening. `back` and `restart` put another ev
   printed, and a line that changes nothing writes nothing.
 - A file that can't be read, isn't a notebook, or holds an evening or mark that no play could have
   reached is left untouched. Only a message that names it is printed, on standard error.
+- A notebook has to be an ordinary file, or a link to one. A pipe or a device is refused.
 - If saving fails, the game stops with such a message in place of that answer, and the notebook is
   as it was before that line.
 - `quit`, or the end of the input, stops the game with no ending and exit code 0. Input that can't be

@@ -11,9 +11,9 @@ involve the wall.
 ## Playing
 
     stet build
-    tmp/main
+    tmp/main --notebook lyle.notes
 
-It reads and prints whole lines, and saves nothing. Type one of these:
+It reads and prints whole lines. Type one of these:
 
 | Type | To |
 |-|-|
@@ -24,6 +24,11 @@ It reads and prints whole lines, and saves nothing. Type one of these:
 | `look`, `look door` | look around, which gives you more to say |
 | `hint` | get advice from his wife, Dot |
 | `goodnight` | go home, and let him act on what he now believes |
+| `mark quiz` | remember the evening as it stands, by a name of 1 to 20 ASCII letters or digits |
+| `back quiz`, `back` | return to that mark, or list your marks |
+| `restart` | begin a fresh evening |
+| `endings` | see which endings you've found |
+| `clue 3` | get a nudge from Dot toward that ending |
 | `help`, `quit` | |
 
 Typing `1` three times gets you this far:
@@ -34,6 +39,26 @@ Typing `1` three times gets you this far:
       | With it:     The boat is 88 inches and the door is 32. (inches 69)
       | With it:     The boat is wider than the door. (wider 68)
       | Takes up:    Tape measures make things up. (fibs 14)
+
+## Trying another way
+
+An ending finishes the evening, but not the game. You can `restart`, or go `back` to a mark as often
+as you like, and Lyle will remember nothing of what came after it. Using a name again moves its
+mark. Whenever he faces the door the game sets the mark `door`, so you needn't have that argument
+twice. Marks and found endings outlast both `back` and `restart`.
+
+`--notebook FILE` keeps the evening, the marks and the found endings between runs. Without it,
+nothing is written. A missing or empty file becomes a new notebook, and each change is saved before
+it's answered. **Only one game at a time may use a notebook.** Nothing stops a second, and each
+would save over the other.
+
+The game stops with a message and exit code 2 if it can't save, or if the file can't be read, isn't
+a notebook, or holds an evening or mark that no play could have reached. It leaves a refused file
+untouched.
+
+A notebook lists what you said and looked at, and the game plays that again to open it. So if you
+reword a remark's line in the script, a notebook that has the old wording is refused. Its list of
+found endings is taken on trust.
 
 ## What's proved
 
@@ -58,14 +83,24 @@ remarks the script has.
   up. Each of those is the one that src/lyle.stet lists for a belief that he has just dropped, and
   hadn't dropped before that remark. It makes only its own belief dearer or cheaper, by just its
   amount.
-- From one typed line to the next, he forgets no contradiction and gets nothing back without a new
-  reason. Only saying a numbered remark changes his mind. Asking and looking never end the game, or
-  make a remark unsayable.
+- From one typed line to the next, unless it's `back` or `restart`, he forgets no contradiction and
+  gets nothing back without a new reason, and only saying a numbered remark changes his mind. Asking
+  and looking never end the evening or the game, or make a remark unsayable.
 - Each of the thirteen endings comes only when he believes what its story takes for granted, as
   `fits` in src/endings.stet lists it. So he never chooses to open the wall, saw up the boat, lift
   the house, flood the basement or give up the lake while he holds the belief against it. (The winch
   is an accident.) Nor is he called perfectly consistent while he holds all of a contradiction in
   the script. That he has only one plan at a time is only tested.
+
+All of that holds of an evening from a notebook too, whatever its file contains. These hold of marks,
+endings and saving (src/game.stet, src/main.stet and src/notebook_file.stet).
+
+- `mark` keeps exactly the evening as it stands, and so does the mark `door` when he faces it. A mark
+  is never lost, and moves only when it's set again. `back` gives exactly the evening that was marked
+  and changes nothing else.
+- No line loses a found ending. An ending is added when the evening comes to it, and only then.
+- With a notebook, no page is printed until the call to keep the game has succeeded, and that call
+  has saved unless there was no change. That the file gives the same game back is only tested.
 
 The proofs stop before anything is put into words. They don't cover how a typed line is read, what
 the script's remarks say or which of them are offered, or the hints. Nor do they rule out a panic.
@@ -91,12 +126,21 @@ On random games, typed a line at a time and compared with a simple model (src/tr
   match what the remark does.
 - That each hint can be typed, and doesn't end the evening.
 
+On other random games (src/record.tests and src/notebook.tests):
+
+- That a game that's written down and read back after every line is the same game, and gives the
+  same answers.
+
 On sample games:
 
 - That Dot's hints lead to a plan after random play, even if you haven't looked around.
 - That once he's asked what gives, he always has just one plan, and agreeing to it gets that plan's
   ending. And that Dot says he can be talked out of a plan only when he can. The ways out are tried
   in every order, after one route to the door.
+- That doing what a clue says gets its ending. The test's steps were written from the clues by hand.
+- That a shown ending outlasts a kill, a power cut or a failing disk, and that a failed save leaves
+  the notebook as it was, on a simulated machine (src/main.tests). NOTES.md has the one exception.
+- That damaged and forged notebooks are refused, and what the commands in "Trying another way" print.
 - The exit codes.
 
 It's checked at run time that a remark is on offer when it's said, and so that none is made twice.
@@ -106,7 +150,9 @@ The proofs about a remark rely on that check.
 
 src/beliefs.stet lists the beliefs, src/script/ has what you can say, and src/lyle.stet has his side.
 src/evening.stet applies a remark to his mind, and src/game.stet turns each line into a page of
-text. Only src/main.stet reads or prints.
+text. src/record.stet writes an evening down and plays it again, and src/notebook.stet has the file's
+form. Only src/notebook_file.stet touches that file, and only src/main.stet reads lines or prints
+pages.
 
 `stet prove` checks the proofs, and `stet test --scripts` runs the tests and the search of every
 state, which takes about ten seconds on four cores.
