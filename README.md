@@ -97,7 +97,7 @@ endings and saving (src/game.stet, src/main.stet and src/notebook_file.stet).
 
 - `mark` keeps exactly the evening as it stands, and so does the mark `door` when he faces it. A mark
   is never lost, and moves only when it's set again. `back` gives exactly the evening that was marked
-  and changes nothing else.
+  and changes nothing else. Which names are allowed is only tested.
 - No line loses a found ending. An ending is added when the evening comes to it, and only then.
 - With a notebook, no page is printed until the call to keep the game has succeeded, and that call
   has saved unless there was no change. That the file gives the same game back is only tested.
