@@ -1,10 +1,14 @@
 # Notes
 
 ## Open questions about the spec
-- **What if a failed save can't be taken back?** A save can fail at its last sync, with the new file
-  already in place, and the game then saves the old one again. If the disk refuses that too, the
-  notebook keeps the unanswered line, and the message says that it may have. The alternative is to
-  put the old one back without syncing, but then a power cut could empty it, against rule 9.
+- **Should he take a compliment that could lead to a tie?** The ticket has `praise` add 10 to any
+  belief that he holds, but rule 5 allows no ties, so he lets such a compliment go by. That's a lot
+  of them: as the evening opens he takes one only for dance, fit, whole or house, and he never takes
+  one for bass, wall, oak, moose, dry or plain. Others open up as the evening goes on. He could take
+  them all if rule 5 allowed equal figures, and the praised belief won the tie.
+- **Should he take one for "like a cat" that would shut the door for good?** At 29 that theory
+  outweighs the soft boat, so he'd never get oak back, and no argument about the door would be left.
+  Rule 6 forbids that, so he lets it go by until Dot can be asked, or he has faced the door.
 
 ## Rules that must always hold
 Lyle's rules, 1 to 7, are about one evening. `back` and `restart` put another evening in its place.
@@ -23,6 +27,8 @@ Lyle's rules, 1 to 7, are about one evening. `back` and `restart` put another ev
 9. With a notebook, an ending that I've been shown is never lost, even if the game is killed or the
    disk is full. Play never lists one that I haven't reached.
 10. Lyle's rules hold in every evening, whatever a notebook's file contains.
+11. A compliment changes the worth of that one belief, and nothing else in his mind.
+12. He takes one compliment at most in an evening, however I come back to it.
 
 ## Other rules that a player would notice
 - The beliefs "involved" in a contradiction are the ones that clash, and everything that those rest
@@ -34,6 +40,10 @@ Lyle's rules, 1 to 7, are about one evening. `back` and `restart` put another ev
 - The rules don't bind the last line of "Near Enough", where he says that it'll fit somehow.
 - Each remark can be made once, and is offered only while he believes what it relies on.
 - A belief can be strengthened or eased only while he holds it. A new reason also makes it dearer.
+- A compliment isn't a remark. Its 10 stay with the belief even if he drops it and takes it back.
+- He lets a compliment go by if it would make a tie, at once or after anything that could still be
+  said. A dropped belief counts, since `beliefs` shows its worth, but one that he has never held
+  doesn't. What has been looked at makes no difference.
 - The first time that he drops tape, sums, eyes or oak, he takes up a theory in its place. The one
   new reason for that belief is offered once the theory is gone, so a second drop is for good.
 - The last comfort about the fit is offered only after he has dropped something.
@@ -42,13 +52,13 @@ Lyle's rules, 1 to 7, are about one evening. `back` and `restart` put another ev
 - The arguments about the door, the comforts and the winch are offered only until he faces it, and
   the ways out only after. Nothing talks him back into the fit.
 - Once he faces the door, the belief that he drops next is his plan. A new reason for it moves him
-  on to the next cheapest, unless it was eased and is the cheapest even then. Dot says whether he
-  can still be talked out of it.
+  on to the next cheapest, unless it's the cheapest even then. Dot says whether he can still be
+  talked out of it. Her hints and clues never call for a compliment.
 - He ends as "A Perfectly Consistent Man" only if no contradiction is left to lay out for him.
 - The wall and the lake each have a gentler ending if that belief was eased first. If he opens the
   wall while he doubts tape or sums, the hole is too small.
 - After an ending, one line saying that the evening is over answers a number, `say`, an empty line,
-  `look`, `hint`, `goodnight` and `mark`. The other commands still work.
+  `look`, `hint`, `goodnight`, `mark` and `praise`. The other commands still work.
 - `endings` counts each ending once. A clue is true of what its ending takes, never gives its title,
   and is the same whether or not it has been found.
 - `back` isn't a remark. With anything but one mark's name, it lists the marks in ASCII order and
@@ -60,7 +70,8 @@ Lyle's rules, 1 to 7, are about one evening. `back` and `restart` put another ev
   reached is left untouched. Only a message that names it is printed, on standard error.
 - A notebook has to be an ordinary file, or a link to one. A pipe or a device is refused.
 - If saving fails, the game stops with such a message in place of that answer, and the notebook is
-  as it was before that line.
+  as it was before that line. But if the new file is already in place, and the disk won't save the
+  old one again, the notebook keeps the unanswered line, and the message says that it may have.
 - `quit`, or the end of the input, stops the game with no ending and exit code 0. Input that can't be
   read, a notebook that's refused or can't be saved, an operand, or any option but `--notebook`, `-h`
   or `--help`, exits with 2. Output that can't be written exits with 101, or 141 for a closed pipe.
