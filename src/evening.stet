@@ -13,6 +13,7 @@ pub type Evening {
   pub readonly ending: Ending? = none,
   pub readonly said: Set<Text> = Set(),
   pub readonly seen: Set<Thing> = Set(),
+  pub readonly compliment: Compliment? = none,
   eased: Set<Belief> = Set(),
   sacrificed: Set<Belief> = Set(),
 }
@@ -24,6 +25,11 @@ pub type Evening {
     every line in old @said { @said.has(line) }
   }
   claim every method { old @ending is none or identical(@mind, old @mind) }
+
+// The one compliment that he has taken. `after` is how many remarks had been made by then.
+pub data Compliment { belief: Belief, after: Int }
+
+pub const compliment_worth = 10
 
 // One belief given up, and what he took up in its place.
 pub data Sacrifice { revision: Revision, is_repeat: Bool, theory: Belief? }
@@ -77,6 +83,17 @@ pub fn Evening.look(edit self, thing: Thing) {
   claim @allows_all_of(old self)
 
   @seen.add(thing)
+}
+
+pub fn Evening.can_praise(self, belief: Belief) -> Bool {
+  @ending is none and @compliment is none and @mind.holds(belief)
+}
+
+pub fn Evening.praise(edit self, belief: Belief) {
+  proved require @can_praise(belief)
+
+  @mind.shift(belief, compliment_worth)
+  @compliment = Compliment { belief, after: @said.size }
 }
 
 // Returns what he gave up, in order.

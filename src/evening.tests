@@ -110,3 +110,31 @@ test "he gives up even Dot before the fit, unless she's been made dearer" {
   expect not after(losing_oak_twice + asking).mind.holds(:dot)
   expect after(losing_oak_twice + ["stairs", "Even once"] + asking).mind.holds_all([:dot, :stuck])
 }
+
+test "a compliment adds 10 to one belief, and leaves the menu as it was" {
+  before = after(doubting_tape)
+  praised = after(doubting_tape + ["praise dance"])
+  expect praised.mind.worth(:dance) == 109 and praised.offers() == before.offers()
+  expect Belief.all.filter(belief => praised.mind.worth(belief) != before.mind.worth(belief))
+    == [:dance]
+}
+
+test "he weighs a praised belief at its new worth" {
+  asking: List<Str> = ["wall", "beam", "what gives", "peaches"]
+  expect not after(to_the_door + asking).mind.holds(:house)
+
+  mind = after(["praise house"] + to_the_door + asking).mind
+  expect mind.holds(:house) and not mind.holds(:wall)
+}
+
+test "a compliment outlasts a drop and a new reason" {
+  evening = after(["praise house"] + to_the_door + ["what gives", "peaches", "wrens"])
+  expect evening.mind.holds(:house) and evening.mind.worth(:house) == 101
+}
+
+test "there's one compliment, for a belief that he holds, until the evening ends" {
+  expect after(doubting_tape).can_praise(:fibs)
+  expect not after(doubting_tape).can_praise(each(:tape, :stuck))
+  expect not after(["praise house"]).can_praise(each(:house, :dance))
+  expect not after(["butter", "furnace", "Pick two", "get a winch"]).can_praise(:house)
+}

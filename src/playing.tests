@@ -1,13 +1,21 @@
 // Helpers for tests that play an evening.
 import ./basement { Thing }
+import ./beliefs { Belief }
 import ./evening { Evening }
 
 // Says, for each phrase in turn, the one remark on offer that contains it. The name of a thing
-// looks at it instead.
+// looks at it instead, and "praise NAME" pays the compliment.
 pub fn play(edit evening: Evening, phrases: [Str]) {
   for phrase in phrases {
     if Thing.from_name(phrase) is some(thing) {
       evening.look(thing)
+      continue
+    }
+
+    if phrase.strip_prefix("praise ") is some(name) {
+      belief = Belief.from_name(name) else panic("no such belief: {name}")
+      if not evening.can_praise(belief) { panic("he won't take a compliment for {name}") }
+      evening.praise(belief)
       continue
     }
 
