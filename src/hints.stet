@@ -1,6 +1,5 @@
 // Dot's advice, called down the stairs. She tries each step in her head before she suggests it.
 import ./basement { Thing }
-import ./beliefs { Belief }
 import ./evening { Evening }
 import ./lyle
 import ./remark { Remark }
@@ -65,7 +64,7 @@ fn prospect(evening: Evening, remark: Remark) -> Prospect {
   dropped = imagined.say(remark).map(sacrifice => sacrifice.revision.dropped)
   if imagined.ending is not none { return :unwise }
   if dropped.has(:fit) { return :breakthrough }
-  if dropped.any(belief => not is_theory(belief)) { return :costly }
+  if dropped.any(belief => not lyle.is_theory(belief)) { return :costly }
   match remark.move {
     :strengthen(:fit, _) | :agree => :unwise
     :consequence(reason) if evening.mind.holds(reason.belief) => :unwise
@@ -73,8 +72,6 @@ fn prospect(evening: Evening, remark: Remark) -> Prospect {
     :consequence(_) | :contradiction(_) | :new_reason(_, _) => :argument
   }
 }
-
-fn is_theory(belief: Belief) -> Bool { Belief.all.any(each => lyle.theory(each) == belief) }
 
 // `offers` is the menu that the player has in front of them.
 pub fn Hint.words(self, offers: [Remark]) -> Text {

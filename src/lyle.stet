@@ -97,4 +97,6 @@ pub table theory(dropped: Belief) -> Belief? {
   else  => none
 }
 
+pub fn is_theory(belief: Belief) -> Bool { Belief.all.any(each => theory(each) == belief) }
+
 test "he accepts all of his own first reasons" { expect first_mind().standing == first_reasons }

@@ -16,6 +16,7 @@ pub data ModelEvening {
   eased: List<Belief> = [],
   dropped: List<Belief> = [],
   is_over: Bool = false,
+  is_praised: Bool = false,
 }
 
 pub data Turn { drop: Drop, is_repeat: Bool, theory: Belief? }
@@ -87,6 +88,17 @@ pub fn ModelEvening.say(edit self, remark: Remark) -> List<Turn> {
   if not @mind.resolve().is_empty() { panic("a theory cost him a belief") }
   if @dropped.has(:dot) { @is_over = true }
   turns
+}
+
+pub fn ModelEvening.praise(edit self, belief: Belief) {
+  @mind.worths[Int(belief)] += 10
+  @is_praised = true
+}
+
+// Whether `beliefs` would show the same figure twice.
+pub fn ModelEvening.has_tie(self) -> Bool {
+  listed = @mind.believed().union(@lost())
+  Set.of(listed.map(belief => @worth(belief))).size < listed.size
 }
 
 pub fn ModelEvening.ending(self) -> Ending {
