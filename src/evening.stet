@@ -57,7 +57,7 @@ fn Evening.allows(self, move: Move) -> Bool {
   }
 }
 
-fn Evening.meets(self, need: Need) -> Bool {
+pub fn Evening.meets(self, need: Need) -> Bool {
   match need {
     :believes(belief) => @mind.holds(belief)
     :has_dropped(belief) => @mind.has_ever_held(belief) and not @mind.holds(belief)

@@ -41,7 +41,7 @@ fn search(
 }
 
 // A dropped belief counts, since the player is still shown its worth.
-fn is_tied(mind: Mind, praised: Belief) -> Bool {
+pub fn is_tied(mind: Mind, praised: Belief) -> Bool {
   worth = mind.worth(praised)
   Belief.all.any(other => {
     other != praised and mind.worth(other) == worth and mind.has_ever_held(other)

@@ -1,6 +1,6 @@
 // The last resort. Once a second try at some argument has failed there may be none left, so Dot can
 // be asked. It's a risk, since he holds even her less dear than an uneased fit.
-import /src/remark { Remark }
+import /src/remark { Need, Remark }
 import /src/support { Reason }
 import ./door
 import ./theories
@@ -12,10 +12,12 @@ const second_tries: List<Reason> = [
   theories.oak_again,
 ]
 
+pub const can_be_asked: Need = :has_spent_any(second_tries)
+
 pub const remarks: List<Remark> = [
   Remark {
     move: :strengthen(:dot, 22),
-    needs: [:has_seen(:stairs), :has_spent_any(second_tries)],
+    needs: [:has_seen(:stairs), can_be_asked],
     line: "Has Dot ever been wrong about anything? Even once?",
     reply: """
       "In 1983 she said I'd be no good to her at all," says Lyle. "And then in 1984 she said she'd been wrong. So either way she'd called it."
@@ -23,7 +25,7 @@ pub const remarks: List<Remark> = [
   },
   Remark {
     move: :consequence(Reason { belief: :verdict, grounds: "Dot said so", premises: [:dot] }),
-    needs: [:has_spent_any(second_tries)],
+    needs: [can_be_asked],
     line: "Dot? Could you come to the top of the stairs a minute?",
     reply: """
       She was already there. She has been saving this for nine years, and she takes no pleasure in it.
