@@ -38,6 +38,26 @@ test "the form of the file" {
   expect encode(game) == sample and decode(sample) == game
 }
 
+const praised_sample = heading
+  + `{"evening":{"seen":[],"said":["Whatever became of Miss Halvorsen?"],`
+  + `"compliment":{"belief":"sums","after":1}},"marks":{},"found":[]}`
+  + "\n"
+
+test "the form of a compliment, which an older notebook has unspent" {
+  game = decode(praised_sample)
+  expect game.evening == after(["Halvorsen", "praise sums"]) and encode(game) == praised_sample
+  expect decode(sample).marks.all((_, marked) => marked.can_praise(:house))
+}
+
+test "a notebook can't hold two compliments, or one of its own size" {
+  (part, replacement) = each(
+    (`"compliment"`, `"compliment":{"belief":"house","after":0},"compliment"`),
+    (`"after"`, `"worth":50,"after"`),
+  )
+
+  expect decode(praised_sample.replace(part, replacement)) fails :not_a_notebook
+}
+
 test "a notebook that's cut short is refused" {
   expect decode(sample.bytes[..each(0..sample.size - 1)]) fails :not_a_notebook
 }

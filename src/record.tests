@@ -24,6 +24,41 @@ test "every point of an evening plays again exactly, whenever the looking was do
   }
 }
 
+test "a compliment is paid again at the point where it was paid" {
+  at = each(0..=to_the_door.size)
+  evening = after(to_the_door[..at] + ["praise house"] + to_the_door[at..])
+  check_replay(evening)
+
+  var left = copy evening
+  left.end()
+  check_replay(left)
+
+  // He takes this one only after the carpet.
+  check_replay(after(["carpet", "praise tape", "Halvorsen", "put a tape"]))
+}
+
+test "a compliment that he wouldn't have taken then is refused" {
+  (phrases, belief, remarks): (List<Str>, Belief, Int) = each(
+    (["carpet"], :house, each(-1, 2, Int.max_value())),
+    (["carpet"], each(:wider, :bass), 1),
+    (["carpet"], :tape, 0),
+    (["butter", "furnace", "Pick two"], :cat, 3),
+    (["butter", "furnace", "Pick two", "get a winch"], :house, 4),
+  )
+
+  forged = Record { ..Record.of(after(phrases)), compliment: Compliment { belief, after: remarks } }
+  expect forged.replay() is none
+}
+
+test "a compliment that he took at one point doesn't vouch for another" {
+  var replayer = Replayer()
+  real = Record.of(after(["carpet", "praise tape"]))
+  expect replayer.replay(real) is not none and replayer.replay(real) == real.replay()
+  expect replayer.replay(Record { ..real, said: Record.of(after(["Halvorsen"])).said }) is none
+  expect replayer.replay(Record { ..real, compliment: Compliment { belief: :bass, after: 1 } })
+    is none
+}
+
 test "a record that no play could have made is refused" {
   real = Record.of(after(to_the_door))
   cot = Record.of(after(losing_oak_twice + ["top of the stairs", "One of you"]))
@@ -43,7 +78,9 @@ test "a record that no play could have made is refused" {
   expect forged.replay() is none
 }
 
-test "he has just faced the door only until the next remark" {
+test "he has just faced the door only until the next remark or compliment" {
+  expect has_just_faced_door(after(["praise house"] + to_the_door))
+  expect not has_just_faced_door(after(to_the_door + ["praise house"]))
   expect has_just_faced_door(after(to_the_door))
   expect not has_just_faced_door(after(to_the_door + ["what gives"]))
   expect not has_just_faced_door(after(to_the_door[..to_the_door.size - 1]))
