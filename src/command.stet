@@ -6,6 +6,7 @@ pub type Command =
   | beliefs
   | why(Text)
   | look(Text)
+  | praise(Text)
   | hint
   | goodnight
   | mark(Text)
@@ -27,6 +28,7 @@ pub fn parse(line: Str) -> Command? {
     ["beliefs" | "b"] => :beliefs
     ["why" | "w" | "ask", ..] => :why(subject)
     ["look" | "l" | "examine" | "x", ..] => :look(subject)
+    ["praise", ..] => :praise(subject)
     ["goodnight" | "leave"] | ["good", "night"] => :goodnight
     ["hint"] => :hint
     ["mark", name] => :mark(name)
@@ -46,7 +48,7 @@ pub fn parse(line: Str) -> Command? {
 
 pub fn Command.needs_open_evening(self) -> Bool {
   match self {
-    :say(_) | :menu | :look(_) | :hint | :goodnight | :mark(_) => true
+    :say(_) | :menu | :look(_) | :praise(_) | :hint | :goodnight | :mark(_) => true
     :beliefs | :why(_) | :back(_) | :restart | :endings | :clue(_) | :help | :quit => false
   }
 }
@@ -54,4 +56,5 @@ pub fn Command.needs_open_evening(self) -> Bool {
 expect parse("  WHY   Tape ") == :why("tape")
 expect parse("3") == :say(3) and parse("say 3") == :say(3) and parse("") == :menu
 expect parse("look at the door") == :look("door") and parse("look") == :look("")
+expect parse(" PRAISE the  Dance") == :praise("dance") and parse("praise") == :praise("")
 expect parse("push boat") is none

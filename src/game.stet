@@ -3,6 +3,7 @@ import ./basement { Thing }
 import ./beliefs { Belief }
 import ./clues
 import ./command
+import ./compliment
 import ./endings { Ending }
 import ./evening { Evening }
 import ./hints
@@ -27,6 +28,10 @@ const commands: List<(Text, Text)> = [
   ("beliefs", "list what he believes, and how dearly"),
   ("why NAME", "ask about one belief, as in: why tape"),
   ("look THING", "look at something, as in: look door"),
+  (
+    "praise NAME",
+    "make a belief that he holds dearer by 10, once an evening, as in: praise house. He lets it go by if it could ever make two beliefs equally dear, or keep him from facing the door",
+  ),
   ("hint", "get advice from upstairs"),
   ("goodnight", "go home, and let him act on what he now believes"),
   ("mark NAME", "remember the evening as it stands, as in: mark quiz"),
@@ -110,8 +115,9 @@ pub fn Game.respond(edit self, line: Str) -> Page {
       and gains_only_new_reasons((old @evening).mind, @evening.mind)
   }
 
-  // Only a number changes his mind, so the player can ask and look as much as they like.
-  claim command.parse(line) is some(:say(_) | :back(_) | :restart)
+  // Only a number or a compliment changes his mind, so the player can ask and look as much as they
+  // like.
+  claim command.parse(line) is some(:say(_) | :praise(_) | :back(_) | :restart)
     or identical(@evening.mind, (old @evening).mind)
 
   // Nor does asking or looking end the game, or cost them something to say.
@@ -161,6 +167,7 @@ pub fn Game.respond(edit self, line: Str) -> Page {
     some(:beliefs) => survey.list_beliefs(edit page, @evening.mind)
     some(:why(name)) => @ask_why(edit page, name)
     some(:look(name)) => @look(edit page, name)
+    some(:praise(name)) => @praise(edit page, name)
     some(:goodnight) => {
       page.prose("You say that it's getting late. \"Mind the third step,\" says Lyle.")
       @evening.end()
@@ -259,6 +266,17 @@ fn Game.ask_why(self, edit page: Page, name: Str) {
     survey.explain(edit page, @evening.mind, belief)
   } else {
     page.prose("\"Why what?\" (Use a name from the list of beliefs, as in: why tape)")
+  }
+}
+
+fn Game.praise(edit self, edit page: Page, name: Str) {
+  if @evening.compliment is not none {
+    page.prose("You've paid your compliment. Another would make him suspicious.")
+  } else if Belief.from_name(name) is some(belief) and compliment.would_take(@evening, belief) {
+    @evening.praise(belief)
+    narration.tell_compliment(edit page, belief, @evening)
+  } else {
+    page.prose("Lyle lets that one go by. You still have your compliment.")
   }
 }
 

@@ -52,6 +52,13 @@ test "after an ending, one line answers whatever would carry the evening on" {
     == "The evening is over. (Type: restart, back NAME, endings, quit)"
 }
 
+test "after an ending, so does praise, whether or not the compliment has been paid" {
+  lines: List<Str> = [each("say", "praise house"), "goodnight"]
+  line = each("praise", "praise whole")
+  expect answer(lines + [line]) == "The evening is over. (Type: restart, back NAME, endings, quit)"
+  expect after(lines + [line]) == after(lines)
+}
+
 test "after an ending, the other commands answer as they did before it" {
   line = each("beliefs", "why tape", "why", "back", "restart", "help", "quit", "push boat")
   expect answer(["1", "goodnight", line]) == answer(["1", line])
@@ -138,12 +145,44 @@ test "the mark door moves whenever he faces it again" {
   expect after(both + ["back door"]).evening == after(again).evening
 }
 
+test "a compliment that he doesn't take changes nothing" {
+  // No name, no belief, one that he hasn't come to, one that he has dropped, and three that he
+  // holds: a tie at once, a tie later, and the cat.
+  lines: List<Str> = ["6", "2", "1"]
+  line = "praise {each("", "boat", "house please", "stuck", "oak", "bass", "moose", "cat")}"
+  expect answer(lines + [line]) == "Lyle lets that one go by. You still have your compliment."
+  expect after(lines + [line]) == after(lines)
+}
+
+test "once he has taken one, any other changes nothing, however the evening was come back to" {
+  lines: List<Str> = ["praise house", "1", "mark a", each("say", "restart", "goodnight"), "back a"]
+  line = each("praise", "praise boat", "praise house", "praise whole", "praise bass")
+  expect answer(lines + [line]) == "You've paid your compliment. Another would make him suspicious."
+  expect after(lines + [line]) == after(lines)
+}
+
+test "restart, or going back to before it, gives the compliment back" {
+  lines: List<Str> = ["mark a", "praise house", each("restart", "back a"), "praise whole"]
+  expect after(lines).evening == after(["praise whole"]).evening
+}
+
+test "the mark door has a compliment from before the door, and not one from after" {
+  earlier: List<Str> = ["praise house"] + typed_to_the_door
+  expect after(earlier + ["restart", "back door"]).evening == after(earlier).evening
+  expect after(typed_to_the_door + ["praise stuck", "back door"]) == after(typed_to_the_door)
+}
+
+test "help explains the compliment" {
+  expect answer(["help"]).contains("praise NAME make a belief that he holds dearer by 10, once")
+}
+
 type Choice = Int where 1 <= it <= 8
 
 type Input =
   | say(Choice)
   | why(Belief)
   | look(Thing)
+  | praise(Belief)
   | beliefs
   | hint
   | mark(u8)
@@ -161,6 +200,7 @@ test "any line gets an answer that fits an 80-column terminal" (inputs: List<Inp
       :say(number) => "{number}"
       :why(belief) => "why {belief.name}"
       :look(thing) => "look {thing.name}"
+      :praise(belief) => "praise {belief.name}"
       :beliefs | :hint | :restart | :endings | :help => "{input.name}"
       :clue(number) => "clue {number % 15}"
       :mark(number) => "mark {number % 3}"

@@ -114,12 +114,21 @@ test "a full disk stops the game at the first change, without its answer" with s
   with_game(() => {
     _ = with_notebook("look door\nmark a\n1\n")
     before = read_file("lyle.notes")
-    idle = "beliefs\nhint\nlook door\n0\nback b\nmark door\nendings\nclue 1\n"
+    idle = "beliefs\nhint\nlook door\n0\nback b\nmark door\nendings\nclue 1\npraise bass\n"
     answers = with_notebook(idle).stdout
     set_disk_fault(:full)
     outcome = with_notebook(
       idle
-        + each("1", "look wall", "goodnight", "mark a", "mark b", "back a", "restart")
+        + each(
+          "1",
+          "look wall",
+          "goodnight",
+          "mark a",
+          "mark b",
+          "back a",
+          "restart",
+          "praise house",
+        )
         + "\nhelp\n"
     )
     expect outcome.exit_code == 2 and outcome.stdout == answers

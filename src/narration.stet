@@ -2,7 +2,7 @@
 // margin.
 import ./beliefs { Belief }
 import ./endings { Ending }
-import ./evening { Evening, Sacrifice }
+import ./evening { Evening, Sacrifice, compliment_worth }
 import ./lyle
 import ./mind { Mind }
 import ./page { Page }
@@ -23,6 +23,11 @@ pub fn tell(edit page: Page, remark: Remark, sacrifices: [Sacrifice], after: Eve
 
     tell_sacrifice(edit page, sacrifice, after.mind)
   }
+}
+
+pub fn tell_compliment(edit page: Page, belief: Belief, after: Evening) {
+  page.prose("You say something nice about it. Lyle turns pink and finds a pencil.")
+  tell_move(edit page, :strengthen(belief, compliment_worth), after.mind)
 }
 
 pub fn tell_ending(edit page: Page, ending: Ending) {

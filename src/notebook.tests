@@ -1,15 +1,17 @@
 import random
 import ./basement { Thing }
+import ./beliefs { Belief }
 import ./playing { after, to_the_door, typed_to_the_door }
 
 fn random_line(edit rng: random.Rng) -> Text {
   names: List<Str> = ["a", "b", "door"]
-  match rng.below(40) {
+  match rng.below(44) {
     0 => "restart"
     1 => "goodnight"
     2..=4 => "mark {names[rng.below(3)]}"
     5..=7 => "back {names[rng.below(3)]}"
     8..=15 => "look {Thing.all[rng.below(Thing.all.size)].name}"
+    16..=19 => "praise {Belief.all[rng.below(Belief.all.size)].name}"
     else => "{1 + rng.below(4)}"
   }
 }

@@ -28,6 +28,16 @@ check third_run 'back\nback door\nlook wall\n3\n2\n2\n2\n3\nendings\nquit\n' --n
 : > lyle.notes
 check empty_file 'back\nclue\nquit\n' --notebook lyle.notes
 
+check praise_once 'praise house\nbeliefs\nwhy house\npraise dance\npraise house\npraise\n'
+check praise_let_go_by 'praise\npraise boat\npraise wider\n1\n1\n1\npraise tape\npraise height\n  PRAISE the  Dance \nbeliefs\n'
+check praise_and_marks 'mark a\npraise house\nmark b\nback a\nwhy house\npraise whole\nback b\nwhy whole\nwhy house\npraise whole\nrestart\npraise whole\ngoodnight\npraise house\nrestart\ngoodnight\npraise house\n'
+
+# This notebook was written before there were compliments.
+cp "$cases/before_praise.notes" older.notes
+check praise_first_run 'look wall\n3\nmark beam\npraise house\n2\n2\n' --notebook older.notes
+check praise_second_run 'why house\npraise dance\nback beam\n2\n2\npraise house\npraise stuck\n' --notebook older.notes
+check praise_third_run 'praise whole\nwhy stuck\nback door\nwhy stuck\npraise whole\n' --notebook older.notes
+
 printf 'Dear Ray,\nSix pounds two.\n' > letter.txt
 check_refused letter.txt
 printf 'Dear Ray,\nSix pounds two.\n' | cmp - letter.txt
@@ -45,3 +55,12 @@ for name in folder pipe /dev/zero /dev/null; do check_refused "$name"; done
 } | "$PROGRAM" --notebook many.notes > out
 printf 'restart\nback m500\n2\ngoodnight\n' | "$PROGRAM" --notebook many.notes > out
 grep -qF 'THE END: Inland Waters' out
+
+# These all share the compliment that takes longest to decide on. Deciding again for each of them
+# would take minutes.
+{
+  printf '%s\n' 2 1 'praise sums'
+  seq -f 'mark m%g' 500
+} | "$PROGRAM" --notebook praised.notes > out
+printf 'restart\nback m500\nwhy sums\n' | timeout 60 "$PROGRAM" --notebook praised.notes > out
+grep -qF 'Cherished:  34' out
