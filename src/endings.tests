@@ -111,6 +111,11 @@ test "once he's asked what gives, he always has one plan, and agreeing gets that
   check_plans(after(to_the_door + ["wall", "stairs"]), false)
 }
 
+test "a compliment doesn't change that" {
+  praise = each("praise house", "praise whole", "praise stuck")
+  check_plans(after(to_the_door + [praise, "wall", "stairs"]), false)
+}
+
 test "there's no agreeing to the winch once he has faced the door" {
   var evening = after([
     "put a tape", "Which is more", "Pick two", "cut her planks", "wrong-sized", "four thousand",

@@ -69,6 +69,11 @@ test "she says that he can be talked out of a plan just when he can" {
   expect check_last_words(after(to_a_plan + ["wall", "stairs"])).size == 5
 }
 
+test "she's as right about that after a compliment" {
+  praise = each("praise house", "praise whole", "praise stuck")
+  expect check_last_words(after(to_a_plan + [praise, "wall", "stairs"])).size == 5
+}
+
 // A player who says things at random, short of ending the evening. One who never looks around finds
 // no comfort to give, and so does the most damage.
 fn blunder(edit evening: Evening, edit rng: random.Rng, looks: Bool) {

@@ -174,6 +174,26 @@ fn Session.look(edit self, thing: Thing) {
   }
 }
 
+// The model can't look far enough ahead to say which held beliefs he should let go by, which
+// src/ties.tests covers. It follows his choice, and `play_at_random` checks that no harm comes of
+// it.
+fn Session.praise(edit self, belief: Belief) {
+  before = copy @game
+  told = squeezed(@game.respond("praise {belief.name}").lines)
+  if @model.is_praised {
+    expect told == "You've paid your compliment. Another would make him suspicious."
+    expect @game == before
+  } else if @game == before {
+    expect told == "Lyle lets that one go by. You still have your compliment."
+  } else {
+    expect @model.mind.believed().has(belief)
+    @model.praise(belief)
+    expect told
+      == "You say something nice about it. Lyle turns pink and finds a pencil. "
+        + "| {note(@model, "Up by 10", belief)}"
+  }
+}
+
 fn Session.ask_about_everything(edit self) {
   expect squeezed(@game.respond("beliefs").lines) == expected_list(@model)
   for belief in Belief.all {
@@ -203,13 +223,19 @@ fn Session.ask_for_hint(edit self) {
 // What a random evening got as far as.
 data Reached { lines: Set<Text> = Set(), endings: Set<Ending> = Set() }
 
-// At each turn it also tries every way to end the evening, and then carries on without.
-fn play_at_random(seed: u32, blind_turns: Int, edit reached: Reached) {
+// At each turn it also tries every way to end the evening, and then carries on without. After
+// `plain_turns`, if that's given, it tries a compliment at each turn too.
+fn play_at_random(seed: u32, blind_turns: Int, edit reached: Reached, plain_turns: Int? = none) {
   var session = Session {}, rng = random.new(seed), turn = 0
   check_menu(session.game.opening(), session.model.menu())
   loop {
     turn += 1
     if turn > blind_turns { session.look(Thing.all[rng.below(Thing.all.size)]) }
+    if plain_turns is some(last) and turn > last {
+      session.praise(Belief.all[rng.below(Belief.all.size)])
+    }
+
+    expect not session.model.has_tie()
     session.ask_about_everything()
     session.ask_for_hint()
 
@@ -236,6 +262,7 @@ fn play_at_random(seed: u32, blind_turns: Int, edit reached: Reached) {
       reached.lines.add(session.model.menu()[at].line)
       session.say(at)
     } else if Set.of(session.model.seen).size == Thing.all.size {
+      expect session.model.lost().has(:fit)
       return
     }
   }
@@ -247,6 +274,17 @@ type BlindTurns = Int where 0 <= it <= 50
 test "every page tells what the model says happened" (seed: u32, blind_turns: BlindTurns) {
   var reached = Reached {}
   play_at_random(seed, blind_turns, edit reached)
+}
+
+type PlainTurns = Int where 0 <= it <= 30
+
+test "so does every page of an evening with a compliment" (
+  seed: u32,
+  blind_turns: BlindTurns,
+  plain_turns: PlainTurns,
+) {
+  var reached = Reached {}
+  play_at_random(seed, blind_turns, edit reached, plain_turns)
 }
 
 test "such evenings get to every remark and every ending" {
