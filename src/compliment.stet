@@ -5,6 +5,17 @@ import ./script/dot
 import ./ties
 
 pub fn would_take(evening: Evening, belief: Belief) -> Bool {
+  claim if result { evening.can_praise(belief) }
+
+  // What he takes never makes a tie there and then.
+  claim if result {
+    every other: Belief {
+      other == belief
+        or not evening.mind.has_ever_held(other)
+        or evening.mind.exact_worth(other) != evening.mind.exact_worth(belief) + 10
+    }
+  }
+
   if not evening.can_praise(belief) or shuts_the_door(evening, belief) { return false }
   var imagined = copy evening
   imagined.praise(belief)

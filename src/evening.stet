@@ -25,6 +25,7 @@ pub type Evening {
     every line in old @said { @said.has(line) }
   }
   claim every method { old @ending is none or identical(@mind, old @mind) }
+  claim every method { old @compliment is none or @compliment == old @compliment }
 
 // The one compliment that he has taken. `after` is how many remarks had been made by then.
 pub data Compliment { belief: Belief, after: Int }
@@ -89,8 +90,24 @@ pub fn Evening.can_praise(self, belief: Belief) -> Bool {
   @ending is none and @compliment is none and @mind.holds(belief)
 }
 
+// This is `before`, with its one compliment spent on a belief that he holds. That belief is dearer
+// by 10, and nothing else is different.
+pub spec fn Evening.is_praised_from(self, before: Evening, belief: Belief) -> Bool {
+  before.compliment is none
+    and is_backed(before.mind.standing, belief)
+    and @compliment is some(paid)
+    and paid.belief == belief
+    and identical(self, Evening { ..before, mind: @mind, compliment: @compliment })
+    and @mind.differs_only_in_worths(before.mind)
+    and every other: Belief {
+      @mind.exact_worth(other)
+        == before.mind.exact_worth(other) + if other == belief { 10 } else { 0 }
+    }
+}
+
 pub fn Evening.praise(edit self, belief: Belief) {
   proved require @can_praise(belief)
+  claim @is_praised_from(old self, belief)
 
   @mind.shift(belief, compliment_worth)
   @compliment = Compliment { belief, after: @said.size }
@@ -123,6 +140,8 @@ pub fn Evening.say(edit self, remark: Remark) -> List<Sacrifice> {
 
   // He can't talk himself back into a belief by calling it a theory.
   claim every sacrifice in result { has_proper_theory(sacrifice, old @sacrificed) }
+
+  claim @compliment == old @compliment
 
   // Only the belief that it's about gets dearer or cheaper.
   claim every belief: Belief {

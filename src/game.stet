@@ -120,7 +120,21 @@ pub fn Game.respond(edit self, line: Str) -> Page {
   claim command.parse(line) is some(:say(_) | :praise(_) | :back(_) | :restart)
     or identical(@evening.mind, (old @evening).mind)
 
-  // Nor does asking or looking end the game, or cost them something to say.
+  // A compliment is taken just when he would take it, and one that isn't changes nothing.
+  claim if command.parse(line) is some(:praise(name)) {
+    if Belief.from_name(name) is some(belief) and compliment.would_take(old @evening, belief) {
+      @evening.is_praised_from(old @evening, belief)
+        and identical(self, Game { ..old self, evening: @evening })
+    } else {
+      identical(self, old self)
+    }
+  }
+
+  // No other line spends the compliment, or gives it back in the same evening.
+  claim command.parse(line) is some(:praise(_) | :back(_) | :restart)
+    or @evening.compliment == (old @evening).compliment
+
+  // Asking, looking and praising never end the game, or cost them something to say.
   claim if command.parse(line) is not some(:say(_) | :goodnight | :back(_) | :restart | :quit) {
     @has_quit == old @has_quit
       and @evening.ending == (old @evening).ending

@@ -69,6 +69,10 @@ fn worth_after(shifts: Map<Belief, Int>, belief: Belief) -> Int {
   belief.worth + (shifts.get(belief) else 0)
 }
 
+pub spec fn Mind.differs_only_in_worths(self, other: Mind) -> Bool {
+  identical(self, Mind { ..other, shifts: @shifts })
+}
+
 // Makes a belief dearer, or with a negative amount, easier to give up.
 pub fn Mind.shift(edit self, belief: Belief, amount: Int) {
   claim @exact_worth(belief) == (old self).exact_worth(belief) + amount
@@ -77,6 +81,7 @@ pub fn Mind.shift(edit self, belief: Belief, amount: Int) {
   }
 
   claim @standing == old @standing
+  claim @differs_only_in_worths(old self)
 
   @shifts.get_or_insert(belief, 0) += amount
 }

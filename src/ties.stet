@@ -10,6 +10,8 @@ import ./script
 
 // Whether there's a tie with `praised` now, or after any remarks that could still be made.
 pub fn can_arise(evening: Evening, praised: Belief) -> Bool {
+  claim if shares_its_worth(evening.mind, praised) { result }
+
   var imagined = copy evening, visited = Set<Position>()
 
   // Looking can be done at any time, and only adds to what's on offer.
@@ -24,8 +26,10 @@ fn search(
   candidates: [Belief],
   edit visited: Set<Position>,
 ) -> Bool {
-  if not visited.add(Position.of(evening)) { return false }
+  claim if shares_its_worth(evening.mind, praised) { result }
+
   if is_tied(evening.mind, praised) { return true }
+  if not visited.add(Position.of(evening)) { return false }
   rivals = possible_rivals(evening, praised, candidates)
   if rivals.is_empty() { return false }
 
@@ -42,10 +46,20 @@ fn search(
 
 // A dropped belief counts, since the player is still shown its worth.
 pub fn is_tied(mind: Mind, praised: Belief) -> Bool {
+  claim result == shares_its_worth(mind, praised)
+
   worth = mind.worth(praised)
   Belief.all.any(other => {
     other != praised and mind.worth(other) == worth and mind.has_ever_held(other)
   })
+}
+
+spec fn shares_its_worth(mind: Mind, belief: Belief) -> Bool {
+  any other in Belief.all {
+    other != belief
+      and mind.exact_worth(other) == mind.exact_worth(belief)
+      and mind.has_ever_held(other)
+  }
 }
 
 // Two evenings at the same position differ only in the order that things happened in.
