@@ -22,6 +22,7 @@ It reads and prints whole lines. Type one of these:
 | `beliefs` | see what he believes, and how dearly |
 | `why tape` | ask about one belief, and see what it rests on |
 | `look`, `look door` | look around, which gives you more to say |
+| `praise house` | make a belief that he holds dearer by 10, once in an evening |
 | `hint` | get advice from his wife, Dot |
 | `goodnight` | go home, and let him act on what he now believes |
 | `mark quiz` | remember the evening as it stands, by a name of 1 to 20 ASCII letters or digits |
@@ -40,6 +41,22 @@ Typing `1` three times gets you this far:
       | With it:     The boat is wider than the door. (wider 68)
       | Takes up:    Tape measures make things up. (fibs 14)
 
+## Your one compliment
+
+`praise NAME` makes a belief that he holds dearer by 10 for the rest of the evening, even past 99.
+He takes one in an evening. Marks and the notebook keep it, and you can pay it again after `restart`,
+or by going `back` to before it.
+
+If he lets it go by, you still have it. He does that when you don't name a belief that he holds, and
+in two other cases:
+
+- **It could leave two beliefs equally dear,** at once or after anything that you could still say.
+  As the evening opens, that leaves only dance, fit, whole and house, but others open up. Tape at 17
+  could come to tie with a theory about basements, for instance, and once you've asked about the
+  carpet warehouse it's safe to praise. He can take most of a second to think this through.
+- **It would leave no way to get him to face the door.** That's only so of the cat, until Dot can be
+  asked.
+
 ## Trying another way
 
 An ending finishes the evening, but not the game. You can `restart`, or go `back` to a mark as often
@@ -56,9 +73,9 @@ The game stops with a message and exit code 2 if it can't save, or if the file c
 a notebook, or holds an evening or mark that no play could have reached. It leaves a refused file
 untouched.
 
-A notebook lists what you said and looked at, and the game plays that again to open it. So if you
-reword a remark's line in the script, a notebook that has the old wording is refused. Its list of
-found endings is taken on trust.
+A notebook lists what you said, praised and looked at, and the game plays that again to open it. So
+if you reword a remark's line in the script, a notebook that has the old wording is refused, and so
+is one whose compliment he would no longer take. Its list of found endings is taken on trust.
 
 ## What's proved
 
@@ -84,8 +101,12 @@ remarks the script has.
   hadn't dropped before that remark. It makes only its own belief dearer or cheaper, by just its
   amount.
 - From one typed line to the next, unless it's `back` or `restart`, he forgets no contradiction and
-  gets nothing back without a new reason, and only saying a numbered remark changes his mind. Asking
-  and looking never end the evening or the game, or make a remark unsayable.
+  gets nothing back without a new reason, and only a numbered remark or a compliment changes his
+  mind. Asking, looking and praising never end the evening or the game, or make a remark unsayable.
+- A compliment that he takes adds 10 to the named belief, which he holds, and changes nothing else in
+  his mind. It makes no tie there and then. One that he doesn't take changes nothing at all. He takes
+  one at most in an evening, and only `back` or `restart` can give it back. Which ones he takes is
+  otherwise only tested.
 - Each of the thirteen endings comes only when he believes what its story takes for granted, as
   `fits` in src/endings.stet lists it. So he never chooses to open the wall, saw up the boat, lift
   the house, flood the basement or give up the lake while he holds the belief against it. (The winch
@@ -111,8 +132,9 @@ In every case:
 
 - That he can still be brought to face the door, and that Dot's hint leads on toward it.
   test/every_evening.stet visits all of the 429,000 or so states that come before the door, with
-  everything looked at. It counts two states as one if only the order of events differs.
-- That no two beliefs can ever be cherished equally, whichever remarks are made.
+  everything looked at. It counts two states as one if only the order of events differs. It also
+  tries a compliment for the cat at every point, and slow/every_compliment.stet tries all the others.
+- That with no compliment, no two beliefs can ever be cherished equally, whichever remarks are made.
 - That the one new reason for tape, sums, eyes or oak waits for its theory to go, and the script's
   other rules about when comfort and Dot are offered (src/script.tests).
 - That he quotes the boat's width only while he believes it. Nothing checks the rest of his words
@@ -125,9 +147,12 @@ On random games, typed a line at a time and compared with a simple model (src/tr
   and every ending. The model reads the same script, so it can't tell if a remark's words don't
   match what the remark does.
 - That each hint can be typed, and doesn't end the evening.
+- That a compliment that he takes never leads to a tie.
 
-On other random games (src/record.tests and src/notebook.tests):
+On other random games (src/ties.tests, src/record.tests and src/notebook.tests):
 
+- That his look ahead for ties overlooks no worth or belief that later turns up. Late in an evening,
+  it finds a tie just when a model that tries everything does.
 - That a game that's written down and read back after every line is the same game, and gives the
   same answers.
 
@@ -150,9 +175,11 @@ The proofs about a remark rely on that check.
 
 src/beliefs.stet lists the beliefs, src/script/ has what you can say, and src/lyle.stet has his side.
 src/evening.stet applies a remark to his mind, and src/game.stet turns each line into a page of
-text. src/record.stet writes an evening down and plays it again, and src/notebook.stet has the file's
+text. src/compliment.stet decides which compliments he takes, with src/ties.stet looking ahead.
+src/record.stet writes an evening down and plays it again, and src/notebook.stet has the file's
 form. Only src/notebook_file.stet touches that file, and only src/main.stet reads lines or prints
 pages.
 
 `stet prove` checks the proofs, and `stet test --scripts` runs the tests and the search of every
-state, which takes about ten seconds on four cores.
+state, which takes about fifteen seconds on four cores. After changing the script or a worth, also
+run `stet run slow/every_compliment.stet`, which takes about three minutes.
