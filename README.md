@@ -113,8 +113,9 @@ remarks the script has.
   is an accident.) Nor is he called perfectly consistent while he holds all of a contradiction in
   the script. That he has only one plan at a time is only tested.
 
-All of that holds of an evening from a notebook too, whatever its file contains. These hold of marks,
-endings and saving (src/game.stet, src/main.stet and src/notebook_file.stet).
+All of that holds of an evening from a notebook too, whatever its file contains, except that
+refusing a file whose compliment makes a tie is only tested. These hold of marks, endings and saving
+(src/game.stet, src/main.stet and src/notebook_file.stet).
 
 - `mark` keeps exactly the evening as it stands, and so does the mark `door` when he faces it. A mark
   is never lost, and moves only when it's set again. `back` gives exactly the evening that was marked
