@@ -3,9 +3,9 @@
 ## Open questions about the spec
 - **Should he take a compliment that could lead to a tie?** The ticket has `praise` add 10 to any
   belief that he holds, but rule 5 allows no ties, so he lets such a compliment go by. That's a lot
-  of them: as the evening opens he takes one only for dance, fit, whole or house, and he never takes
-  one for bass, wall or dry. Others open up as the evening goes on. He could take them all if rule 5
-  allowed equal figures, and the praised belief won the tie.
+  of them: as the evening opens he takes one only for dance, fit, whole or house. Others open up as
+  the evening goes on. He could take them all if rule 5 allowed equal figures, and the praised belief
+  won the tie.
 - **Should he take one for "like a cat" that would shut the door for good?** At 29 that theory
   outweighs the soft boat, so he'd never get oak back, and no argument about the door would be left.
   Rule 6 forbids that, so he lets it go by until Dot can be asked, or he has faced the door.
