@@ -96,33 +96,36 @@ remarks the script has.
 
 - He always finishes thinking about a remark. If it lays out a contradiction he drops something, and
   every belief that he loses is in the account that's passed on to be told.
-- A remark gives him no reason or contradiction but its own, apart from the theories that he takes
-  up. Each of those is the one that src/lyle.stet lists for a belief that he has just dropped, and
-  hadn't dropped before that remark. It makes only its own belief dearer or cheaper, by just its
-  amount.
-- From one typed line to the next, unless it's `back` or `restart`, he forgets no contradiction and
-  gets nothing back without a new reason, and only a numbered remark or a compliment changes his
-  mind. Asking, looking and praising never end the evening or the game, or make a remark unsayable.
-- A compliment that he takes adds 10 to the named belief, which he holds, and changes nothing else in
-  his mind. It makes no tie there and then. One that he doesn't take changes nothing at all. He takes
-  one at most in an evening, and only `back` or `restart` can give it back. Which ones he takes is
-  otherwise only tested.
+- A remark changes the worth of no belief but its own, and of that one by just its amount.
+- A remark gives him no reason or contradiction but its own, except that he may take up the theory
+  that src/lyle.stet lists for a belief that he has just dropped. That he does so just the first time
+  that he drops it is only tested.
+- Apart from `back` and `restart`, only a numbered remark or a compliment changes his mind. Neither
+  makes him forget a contradiction, or gives him a belief back without a new reason.
+- Asking, looking and praising never end the evening or the game, or make a remark unsayable.
+- A compliment that he takes adds 10 to the named belief, and changes nothing else in his mind. One
+  that he doesn't take changes nothing at all.
+- He takes a compliment only for a belief that he holds, and never one that makes a tie at once. That
+  it can't lead to a later tie, and that he takes the ones that he should, are only tested.
+- He takes one compliment at most in an evening. No line but `back` or `restart` gives it back.
 - Each of the thirteen endings comes only when he believes what its story takes for granted, as
   `fits` in src/endings.stet lists it. So he never chooses to open the wall, saw up the boat, lift
   the house, flood the basement or give up the lake while he holds the belief against it. (The winch
   is an accident.) Nor is he called perfectly consistent while he holds all of a contradiction in
   the script. That he has only one plan at a time is only tested.
 
-All of that holds of an evening from a notebook too, whatever its file contains, except that
-refusing a file whose compliment makes a tie is only tested. These hold of marks, endings and saving
-(src/game.stet, src/main.stet and src/notebook_file.stet).
+These hold of marks, endings and saving (src/game.stet, src/main.stet and src/notebook_file.stet).
 
 - `mark` keeps exactly the evening as it stands, and so does the mark `door` when he faces it. A mark
   is never lost, and moves only when it's set again. `back` gives exactly the evening that was marked
   and changes nothing else. Which names are allowed is only tested.
 - No line loses a found ending. An ending is added when the evening comes to it, and only then.
-- With a notebook, no page is printed until the call to keep the game has succeeded, and that call
-  has saved unless there was no change. That the file gives the same game back is only tested.
+- With a notebook, a change isn't answered until a save has succeeded.
+
+**The proofs cover one run of the game.** That the right game is saved, and that the next run gets it
+back, are only tested. That includes your marks, your endings and whether you've paid your
+compliment. Lyle's proved rules do hold in any evening that a notebook opens, whatever its file
+contains, but refusing a file whose compliment makes a tie is only tested.
 
 The proofs stop before anything is put into words. They don't cover how a typed line is read, what
 the script's remarks say or which of them are offered, or the hints. Nor do they rule out a panic.
