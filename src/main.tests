@@ -1,7 +1,7 @@
 // These tests run the real main on a simulated machine.
 import server/scenarios {
-  CommandResult, becomes_true, main_host, power_loss, read_file, run_command, set_disk_fault,
-  start_command, write_file,
+  CommandResult, HostProcess, becomes_true, main_host, power_loss, read_file, run_command,
+  set_disk_fault, start_command, write_file,
 }
 
 fn with_game(scene: fn()) { scenarios.run(main, autostart: false, scene) }
@@ -180,5 +180,47 @@ test "a disk that fails too badly to take a save back loses nothing, and the gam
     set_disk_fault(:ok)
     power_loss()
     expect with_notebook("endings\n").stdout.contains("1. Somehow")
+  })
+}
+
+// Starts a game on the notebook, and leaves it waiting for a line.
+fn open_game() -> HostProcess {
+  game = start_command("--notebook lyle.notes")
+  expect becomes_true(1s, () => game.stdout().contains("IT WILL FIT SOMEHOW"))
+  game
+}
+
+// Types one last line, and returns what came of it.
+fn finish(game: HostProcess, line: Str) -> CommandResult {
+  before = game.stdout().size
+  game.type_text("{line}\n")
+  game.close_input()
+  exit_code = game.wait_for_exit(1m) else panic("the game didn't stop")
+  CommandResult { exit_code, stdout: game.stdout()[before..], stderr: game.stderr() }
+}
+
+const has_changed = CommandResult {
+  exit_code: 2,
+  stderr: "somehow: lyle.notes: it has changed since this game last read or wrote it\n",
+}
+
+test "a forgotten game doesn't wipe out an ending that another has shown" with scenarios {
+  with_game(() => {
+    (first, second) = (open_game(), open_game())
+    expect finish(first, "goodnight").stdout.contains("THE END: Somehow")
+
+    // Even a line that would write the very same notebook is stopped.
+    outcome = finish(second, each("1", "goodnight"))
+    expect with_notebook("endings\n").stdout.contains("Endings found: 1 of 13.")
+    expect outcome == has_changed
+  })
+}
+
+test "a letter that's put in the notebook's place isn't overwritten" with scenarios {
+  with_game(() => {
+    game = open_game()
+    write_file("lyle.notes", "Dear Ray,\n")
+    outcome = finish(game, "1")
+    expect read_file("lyle.notes") == "Dear Ray,\n" and outcome == has_changed
   })
 }
