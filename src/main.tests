@@ -1,8 +1,12 @@
 // These tests run the real main on a simulated machine.
+import random
+import sim
+import tasks
 import server/scenarios {
-  CommandResult, HostProcess, becomes_true, main_host, power_loss, read_file, run_command,
-  set_disk_fault, start_command, write_file,
+  CommandResult, HostProcess, becomes_true, main_host, power_loss, read_file, read_file_bytes,
+  run_command, set_disk_fault, start_command, write_file,
 }
+import ./notebook
 
 fn with_game(scene: fn()) { scenarios.run(main, autostart: false, scene) }
 
@@ -222,5 +226,120 @@ test "a letter that's put in the notebook's place isn't overwritten" with scenar
     write_file("lyle.notes", "Dear Ray,\n")
     outcome = finish(game, "1")
     expect read_file("lyle.notes") == "Dear Ray,\n" and outcome == has_changed
+  })
+}
+
+// A game that's open, what it should be holding, and the file as it last read or wrote it.
+data Player { process: HostProcess, game: Game, known: List<u8> }
+
+fn on_disk() -> List<u8> { read_file_bytes("lyle.notes") else [] }
+
+fn remove_notebook() {
+  _ = main_host().edit_disk(disk => disk.files.swap_remove("lyle.notes"))
+}
+
+// Returns none if the file is no notebook.
+fn sit_down() -> Player? {
+  game = if on_disk().is_empty() {
+    Game()
+  } else {
+    notebook.decode(on_disk()) catch _ { return none }
+  }
+
+  Player { process: open_game(), game, known: on_disk() }
+}
+
+// Returns whether the game is still open.
+fn Player.check_line(edit self, line: Str) -> Bool {
+  (before, earlier, printed) = (on_disk(), copy @game, @process.stdout())
+  answer = @game.respond(line).lines.join("\n") + "\n\n"
+  is_change = @game != earlier
+  if is_change and not before.is_empty() and before != @known {
+    expect finish(@process, line) == has_changed and on_disk() == before
+    return false
+  }
+
+  @process.type_text("{line}\n")
+  expect becomes_true(1s, () => @process.stdout() == printed + answer)
+  if is_change { @known = notebook.encode(@game).into_bytes() }
+  expect on_disk() == if is_change { @known } else { before }
+  true
+}
+
+test "a game saves just when the file is as it left it, missing or empty" (seed: u32)
+    with scenarios {
+  with_game(() => {
+    lines: List<Str> = ["1", "goodnight", "restart", "mark a", "back a", "look door", "beliefs"]
+    var players = Map<Int, Player>(), rng = random.new(seed)
+    for _ in 0..60 {
+      var bytes = on_disk()
+      match rng.below(20) {
+        0 => remove_notebook()
+        1 => write_file("lyle.notes", "")
+        2 => write_file("lyle.notes", bytes.replace(`":`, `": `))
+        3 => if not bytes.is_empty() {
+          bytes[rng.below(bytes.size)] = u8(rng.below(256))
+          write_file("lyle.notes", bytes)
+        }
+        else => {
+          seat = rng.below(3)
+          var player = players.swap_remove(seat) else sit_down() else continue
+          if player.check_line(lines[rng.below(lines.size)]) { players[seat] = player }
+        }
+      }
+    }
+
+    for _, player in players { expect finish(player.process, "quit").exit_code == 0 }
+  })
+}
+
+test "of the games that save at the same moment, just one is answered, and its line is kept"
+    with scenarios {
+  with_game(() => {
+    lines: List<Str> = ["goodnight", "mark a", each("goodnight", "1")]
+    games = lines.map(line => (open_game(), line))
+    if each(false, true) { remove_notebook() }
+    outcomes = simulate(only: [:slow], () => tasks.map(games, ((game, line)) => finish(game, line)))
+    expect outcomes.count(outcome => outcome == has_changed) == 2
+
+    var winner = Game()
+    _ = winner.respond(
+      lines[outcomes.find_where(outcome => outcome.exit_code == 0) else panic("none won")]
+    )
+    expect read_file("lyle.notes") == notebook.encode(winner)
+  })
+}
+
+// Plays `second` from start to end, while `first` is held up before each file operation in turn.
+fn interrupted(first: Str, second: Str) -> List<CommandResult> {
+  operation = each(1..=60)
+  (paused, other) = sim.pause_at_file_operation(
+    operation,
+    1s,
+    () => with_notebook(first),
+    _ => with_notebook(second),
+  )
+
+  // So no operation was left out.
+  expect operation < 60 or other is none
+  if other is some(outcome) { [paused, outcome] } else { [paused] }
+}
+
+test "two games can begin a new notebook at the same moment" with scenarios {
+  with_game(() => {
+    outcomes = interrupted("", "goodnight\n")
+    expect outcomes.all(outcome => outcome.exit_code == 0)
+    expect with_notebook("endings\n").stdout.contains("1. Somehow") == (outcomes.size == 2)
+  })
+}
+
+test "a game that takes back a failed save never takes another game's with it" with scenarios {
+  with_game(() => {
+    _ = with_notebook("1\n")
+    failing = each(0..10)
+    main_host().edit_disk(disk => { disk.failing_changes = [failing] })
+    outcomes = interrupted("goodnight\n", "goodnight\n")
+    expect with_notebook("endings\n").stdout.contains("1. Somehow")
+      == outcomes.any(outcome => outcome.stdout.contains("THE END"))
   })
 }
