@@ -24,11 +24,13 @@ Lyle's rules, 1 to 7, are about one evening. `back` and `restart` put another ev
 7. Every ending can be reached, and the one I get fits what he believes.
 8. Coming back, to a mark or in a later run, gives exactly the evening that I had. Whatever I say
    next goes as it would have gone then.
-9. With a notebook, an ending that I've been shown is never lost, even if the game is killed or the
-   disk is full. Play never lists one that I haven't reached.
+9. With a notebook, an ending that I've been shown is never lost, however many games are open on it,
+   and even if the game is killed or the disk is full. Play never lists one that I haven't reached.
 10. Lyle's rules hold in every evening, whatever a notebook's file contains.
 11. A compliment changes the worth of that one belief, and nothing else in his mind.
 12. He takes one compliment at most in an evening, however I come back to it.
+13. A game never saves over a file whose contents have changed since it last read or wrote them,
+    unless the file is now missing or empty.
 
 ## Other rules that a player would notice
 - The beliefs "involved" in a contradiction are the ones that clash, and everything that those rest
@@ -72,6 +74,11 @@ Lyle's rules, 1 to 7, are about one evening. `back` and `restart` put another ev
 - If saving fails, the game stops with such a message in place of that answer, and the notebook is
   as it was before that line. But if the new file is already in place, and the disk won't save the
   old one again, the notebook keeps the unanswered line, and the message says that it may have.
+- A game that opens just before such a save is taken back starts from the unanswered line. If it
+  saves first, that line stays.
+- "Changed" goes by the file's bytes. So reformatting a notebook stops a game that has it open, and
+  so does another game's save of the very same line. A file that's changed and changed back doesn't.
+- Of two games that begin a new notebook at the same moment, one opens the other's.
 - `quit`, or the end of the input, stops the game with no ending and exit code 0. Input that can't be
   read, a notebook that's refused or can't be saved, an operand, or any option but `--notebook`, `-h`
   or `--help`, exits with 2. Output that can't be written exits with 101, or 141 for a closed pipe.

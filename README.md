@@ -66,8 +66,17 @@ twice. Marks and found endings outlast both `back` and `restart`.
 
 `--notebook FILE` keeps the evening, the marks and the found endings between runs. Without it,
 nothing is written. A missing or empty file becomes a new notebook, and each change is saved before
-it's answered. **Only one game at a time may use a notebook.** Nothing stops a second, and each
-would save over the other.
+it's answered.
+
+Any number of games can have a notebook open, but none saves over a file that has changed since it
+last read or wrote it. It leaves the file untouched, says that it has changed in place of its answer,
+and exits with 2. Start it again to go on from what the notebook now holds. A line that changes
+nothing is still answered, and a file that has gone missing or empty is saved afresh.
+
+Games take turns to save, but other programs don't, so what one of those writes in the very instant
+of a save can be lost. There's one such gap between games too. If a disk fails at the last step of a
+save, the game puts the old notebook back. Should a second game open the notebook in that instant,
+and save its way back to the very same contents, its lines would be taken back as well.
 
 The game stops with a message and exit code 2 if it can't save, or if the file can't be read, isn't
 a notebook, or holds an evening or mark that no play could have reached. It leaves a refused file
@@ -121,6 +130,9 @@ These hold of marks, endings and saving (src/game.stet, src/main.stet and src/no
   and changes nothing else. Which names are allowed is only tested.
 - No line loses a found ending. An ending is added when the evening comes to it, and only then.
 - With a notebook, a change isn't answered until a save has succeeded.
+- A save is made only over a file that has just been found missing, empty or as the game remembers
+  it, or to take back the game's own failed save. That it remembers the right contents, and that no
+  other game gets in between, are only tested.
 
 **The proofs cover one run of the game.** That the right game is saved, and that the next run gets it
 back, are only tested. That includes your marks, your endings and whether you've paid your
@@ -159,6 +171,13 @@ On other random games (src/ties.tests, src/record.tests and src/notebook.tests):
   it finds a tie just when a model that tries everything does.
 - That a game that's written down and read back after every line is the same game, and gives the
   same answers.
+
+On a simulated machine (src/main.tests):
+
+- That among three games' random lines, and edits to the file, a game saves or stops just when it
+  should.
+- That just one of the games that save at the same moment is answered, and that a failed save isn't
+  taken back over another game's. test/two_games.sh tries the first with real processes.
 
 On sample games:
 

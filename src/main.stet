@@ -25,7 +25,7 @@ fn show(page: Page, game: Game, edit file: NotebookFile?) {
 
 fn play(path: Path?) {
   var file = path.map(each => NotebookFile(each))
-  resumed = if edit file is some(kept) { kept.load() } else { none }
+  resumed = if edit file is some(kept) { kept.open() } else { none }
   var game = resumed else Game(), input = io.stdin()
   show(if resumed is none { game.opening() } else { game.welcome_back() }, game, edit file)
   while not game.has_quit {

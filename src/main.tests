@@ -1,4 +1,5 @@
 // These tests run the real main on a simulated machine.
+import file_details
 import random
 import sim
 import tasks
@@ -205,7 +206,7 @@ fn finish(game: HostProcess, line: Str) -> CommandResult {
 
 const has_changed = CommandResult {
   exit_code: 2,
-  stderr: "somehow: lyle.notes: it has changed since this game last read or wrote it\n",
+  stderr: "somehow: \"lyle.notes\": it has changed since this game last read or wrote it\n",
 }
 
 test "a forgotten game doesn't wipe out an ending that another has shown" with scenarios {
@@ -341,5 +342,26 @@ test "a game that takes back a failed save never takes another game's with it" w
     outcomes = interrupted("goodnight\n", "goodnight\n")
     expect with_notebook("endings\n").stdout.contains("1. Somehow")
       == outcomes.any(outcome => outcome.stdout.contains("THE END"))
+  })
+}
+
+test "a letter that can't be written is said to have changed too" with scenarios {
+  with_game(() => {
+    game = open_game()
+    write_file("lyle.notes", "Dear Ray,\n")
+    main_host().edit_disk(disk => {
+      with Fs, Disk, FileInfo, FileControl = edit disk { file_details.chmod("lyle.notes", 0o444) }
+    })
+
+    expect finish(game, "1") == has_changed and read_file("lyle.notes") == "Dear Ray,\n"
+  })
+}
+
+test "a notebook can be kept on a disk that has no locks" with scenarios {
+  with_game(() => {
+    main_host().edit_disk(disk => { disk.has_flock = false })
+    (first, second) = (open_game(), open_game())
+    expect finish(first, "goodnight").exit_code == 0 and finish(second, "1") == has_changed
+    expect with_notebook("endings\n").stdout.contains("1. Somehow")
   })
 }
