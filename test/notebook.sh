@@ -38,6 +38,10 @@ check praise_first_run 'look wall\n3\nmark beam\npraise house\n2\n2\n' --noteboo
 check praise_second_run 'why house\npraise dance\nback beam\n2\n2\npraise house\npraise stuck\n' --notebook older.notes
 check praise_third_run 'praise whole\nwhy stuck\nback door\nwhy stuck\npraise whole\n' --notebook older.notes
 
+# A notebook that was laid out some other way hasn't changed since it was read.
+cp "$cases/reformatted.notes" reformatted.notes
+check reformatted '1\nmark two\nendings\n' --notebook reformatted.notes
+
 printf 'Dear Ray,\nSix pounds two.\n' > letter.txt
 check_refused letter.txt
 printf 'Dear Ray,\nSix pounds two.\n' | cmp - letter.txt
