@@ -145,6 +145,12 @@ test "the mark door moves whenever he faces it again" {
   expect after(both + ["back door"]).evening == after(again).evening
 }
 
+test "he takes a compliment for sums, and drops oak in its place" {
+  expect answer(["1", "1", "4", "praise sums"]).contains("Up by 10: Arithmetic works. (sums 34)")
+  expect answer(["1", "1", "4", "praise sums", "1"])
+    .contains("Drops: Oak does not squash. (oak 33)")
+}
+
 test "a compliment that he doesn't take changes nothing" {
   // No name, no belief, one that he hasn't come to, one that he has dropped, and three that he
   // holds: a tie at once, a tie later, and the cat.

@@ -32,6 +32,14 @@ check praise_once 'praise house\nbeliefs\nwhy house\npraise dance\npraise house\
 check praise_let_go_by 'praise\npraise boat\npraise wider\n1\n1\n1\npraise tape\npraise height\n  PRAISE the  Dance \nbeliefs\n'
 check praise_and_marks 'mark a\npraise house\nmark b\nback a\nwhy house\npraise whole\nback b\nwhy whole\nwhy house\npraise whole\nrestart\npraise whole\ngoodnight\npraise house\nrestart\ngoodnight\npraise house\n'
 
+# A compliment may make two figures equal, at once or later.
+check praise_sums '1\n1\n4\npraise sums\n1\n'
+check praise_neighbor '3\n3\npraise neighbor\n1\n'
+check praise_dry '3\n1\nlook door\n4\nlook bench\n4\nlook boat\n4\n6\n6\n2\npraise dry\n2\n2\n2\nbeliefs\n'
+check praise_cat '6\n2\n1\npraise cat\npraise tape\nwhy tape\n'
+check equals_first_run 'praise oak\nbeliefs\n2\n1\n3\n3\n3\n6\n3\n3\n3\nmark even\n' --notebook equals.notes
+check equals_second_run '3\nbeliefs\nback even\n3\npraise fit\n' --notebook equals.notes
+
 # This notebook was written before there were compliments.
 cp "$cases/before_praise.notes" older.notes
 check praise_first_run 'look wall\n3\nmark beam\npraise house\n2\n2\n' --notebook older.notes

@@ -1,0 +1,435 @@
+
+IT WILL FIT SOMEHOW
+
+Dot from next door catches you at the mailbox. "He's put the last coat on,"
+she says. "He wants to launch on Saturday. Would you go down and have a
+word? I'd do it, but I have to live here."
+
+So here you are in Lyle's basement, with Lyle, and a twenty-foot boat called
+the Eventually. She took him eleven years and she is beautiful. Behind her
+is a door, of the sort that you would use for a person.
+
+Lyle spent thirty-one years with County Weights and Measures, and he cannot
+abide a contradiction. Show him one and he will give up a belief on the
+spot. It will be whichever one he can best spare.
+
+"Come to see her off?" he says.
+
+You could say:
+  1. follow tape      Let's put a tape on her, and then on the door.
+  2. follow eyes      Come stand by the furnace, and look at them both at
+                      once.
+  3. follow neighbor  Take it from me. She's wider than that door.
+  4. strengthen tape  Tell me again about the time you caught the carpet
+                      warehouse.
+  5. strengthen sums  Whatever became of Miss Halvorsen?
+  6. strengthen eyes  They say you could spot a short pound of butter from
+                      across the store.
+  7. strengthen oak   Where did you find oak like this?
+  8. strengthen fit   If anyone can get her through there, Lyle, it's you.
+
+(Type a number, or: beliefs, why NAME, look, hint, goodnight, help)
+
+
+You say, "Take it from me. She's wider than that door."
+
+"Well, if you say so," says Lyle warmly. "You've never steered me wrong."
+You have the feeling of having put your thumb under something.
+
+  | Concludes:   The boat is wider than the door. (wider 68)
+
+You could say:
+  1. confront         She's wider than the door, she doesn't squash, and
+                      she'll fit. Pick two.
+  2. follow tape      Let's put a tape on her, and then on the door.
+  3. follow eyes      Come stand by the furnace, and look at them both at
+                      once.
+  4. strengthen tape  Tell me again about the time you caught the carpet
+                      warehouse.
+  5. strengthen sums  Whatever became of Miss Halvorsen?
+  6. strengthen eyes  They say you could spot a short pound of butter from
+                      across the store.
+  7. strengthen oak   Where did you find oak like this?
+  8. strengthen fit   If anyone can get her through there, Lyle, it's you.
+
+(Type a number, or: beliefs, why NAME, look, hint, goodnight, help)
+
+
+You say, "She's wider than the door, she doesn't squash, and she'll fit.
+Pick two."
+
+"Say it again slower." You say it again slower. He counts it off on three
+fingers, and looks at the fingers.
+
+"No," he agrees. "That can't stand."
+
+  | Weighs:      neighbor 12, oak 33, wider 68, fit 90
+  | Drops:       My neighbor talks sense. (neighbor 12)
+  | With it:     The boat is wider than the door. (wider 68)
+
+"No offense," says Lyle, "but I think you may be an idiot." He says it
+kindly, and moves the chisels to where you can't reach them.
+
+You could say:
+  1. follow tape      Let's put a tape on her, and then on the door.
+  2. follow eyes      Come stand by the furnace, and look at them both at
+                      once.
+  3. restore neighbor I brought your ladder back, by the way. I oiled the
+                      hinges.
+  4. strengthen tape  Tell me again about the time you caught the carpet
+                      warehouse.
+  5. strengthen sums  Whatever became of Miss Halvorsen?
+  6. strengthen eyes  They say you could spot a short pound of butter from
+                      across the store.
+  7. strengthen oak   Where did you find oak like this?
+  8. strengthen fit   If anyone can get her through there, Lyle, it's you.
+
+(Type a number, or: beliefs, why NAME, look, hint, goodnight, help)
+
+
+Thirty-two inches, painted green. Low down on the frame, where you'd have to
+be kneeling, someone has penciled 32, and the date, nine years ago. Under it
+is another 32, from the next day. They go on down to the floor.
+
+That gives you something to say.
+
+You could say:
+  1. follow tape      Let's put a tape on her, and then on the door.
+  2. follow eyes      Come stand by the furnace, and look at them both at
+                      once.
+  3. restore neighbor I brought your ladder back, by the way. I oiled the
+                      hinges.
+  4. ease fit         I saw the pencil marks. That's a long time to be alone
+                      with a number.
+  5. strengthen tape  Tell me again about the time you caught the carpet
+                      warehouse.
+  6. strengthen sums  Whatever became of Miss Halvorsen?
+  7. strengthen eyes  They say you could spot a short pound of butter from
+                      across the store.
+  8. strengthen oak   Where did you find oak like this?
+  9. strengthen fit   If anyone can get her through there, Lyle, it's you.
+
+(Type a number, or: beliefs, why NAME, look, hint, goodnight, help)
+
+
+You say, "I saw the pencil marks. That's a long time to be alone with a
+number."
+
+"That's just a thing I do," says Lyle. "When I can't sleep."
+
+You don't say anything.
+
+"The first time, she was only ribs. I could have taken her apart in a
+weekend. I thought, I'll get to that, and I went ahead and did a plank." He
+rubs his knee. "It was such a good plank."
+
+  | Down by 15:  It will fit somehow. (fit 75)
+
+You could say:
+  1. follow tape      Let's put a tape on her, and then on the door.
+  2. follow eyes      Come stand by the furnace, and look at them both at
+                      once.
+  3. restore neighbor I brought your ladder back, by the way. I oiled the
+                      hinges.
+  4. strengthen tape  Tell me again about the time you caught the carpet
+                      warehouse.
+  5. strengthen sums  Whatever became of Miss Halvorsen?
+  6. strengthen eyes  They say you could spot a short pound of butter from
+                      across the store.
+  7. strengthen oak   Where did you find oak like this?
+  8. strengthen fit   If anyone can get her through there, Lyle, it's you.
+
+(Type a number, or: beliefs, why NAME, look, hint, goodnight, help)
+
+
+Every tool hangs inside its own painted outline. Tacked above them is a
+postcard of a ship in a bottle. The back says THINKING OF YOU - RAY. There
+is one for each year.
+
+That gives you something to say.
+
+You could say:
+  1. follow tape      Let's put a tape on her, and then on the door.
+  2. follow eyes      Come stand by the furnace, and look at them both at
+                      once.
+  3. restore neighbor I brought your ladder back, by the way. I oiled the
+                      hinges.
+  4. ease fit         Never mind Ray. I've had a sofa stuck on my stairs
+                      since 2019.
+  5. strengthen tape  Tell me again about the time you caught the carpet
+                      warehouse.
+  6. strengthen sums  Whatever became of Miss Halvorsen?
+  7. strengthen eyes  They say you could spot a short pound of butter from
+                      across the store.
+  8. strengthen oak   Where did you find oak like this?
+  9. strengthen fit   If anyone can get her through there, Lyle, it's you.
+
+(Type a number, or: beliefs, why NAME, look, hint, goodnight, help)
+
+
+You say, "Never mind Ray. I've had a sofa stuck on my stairs since 2019."
+
+"The plaid one? I thought that was a landing." You tell him that you climb
+over it to go to bed, and that you had measured it first, twice.
+
+"And people still come to the house," he says slowly. "They come to the
+house, and they think no less of you." You let that stand.
+
+  | Down by 15:  It will fit somehow. (fit 60)
+
+You could say:
+  1. follow tape      Let's put a tape on her, and then on the door.
+  2. follow eyes      Come stand by the furnace, and look at them both at
+                      once.
+  3. restore neighbor I brought your ladder back, by the way. I oiled the
+                      hinges.
+  4. strengthen tape  Tell me again about the time you caught the carpet
+                      warehouse.
+  5. strengthen sums  Whatever became of Miss Halvorsen?
+  6. strengthen eyes  They say you could spot a short pound of butter from
+                      across the store.
+  7. strengthen oak   Where did you find oak like this?
+  8. strengthen fit   If anyone can get her through there, Lyle, it's you.
+
+(Type a number, or: beliefs, why NAME, look, hint, goodnight, help)
+
+
+The Eventually has forty coats of varnish and not one visible screw. On the
+transom is a last small cleat, held on with masking tape. There are eleven
+other cleats in a coffee can, all perfect, and each has a date on it and the
+word NO.
+
+That gives you something to say.
+
+You could say:
+  1. follow tape      Let's put a tape on her, and then on the door.
+  2. follow eyes      Come stand by the furnace, and look at them both at
+                      once.
+  3. restore neighbor I brought your ladder back, by the way. I oiled the
+                      hinges.
+  4. ease fit         Twelve tries at one cleat. What happens when she's
+                      finished, Lyle?
+  5. strengthen tape  Tell me again about the time you caught the carpet
+                      warehouse.
+  6. strengthen sums  Whatever became of Miss Halvorsen?
+  7. strengthen eyes  They say you could spot a short pound of butter from
+                      across the store.
+  8. strengthen oak   Where did you find oak like this?
+  9. strengthen fit   If anyone can get her through there, Lyle, it's you.
+
+(Type a number, or: beliefs, why NAME, look, hint, goodnight, help)
+
+
+You say, "Twelve tries at one cleat. What happens when she's finished,
+Lyle?"
+
+He picks at the masking tape. "After supper I say, 'Well, I'll be
+downstairs.' That's what I say. I don't know what else a person says."
+
+You mention that your porch is coming away from your house, and that you've
+been meaning to ask someone. It could take years.
+
+"I've seen that porch," says Lyle, with the first stirrings of hope. "It
+could take five."
+
+  | Down by 15:  It will fit somehow. (fit 45)
+
+You could say:
+  1. follow tape      Let's put a tape on her, and then on the door.
+  2. follow eyes      Come stand by the furnace, and look at them both at
+                      once.
+  3. restore neighbor I brought your ladder back, by the way. I oiled the
+                      hinges.
+  4. strengthen tape  Tell me again about the time you caught the carpet
+                      warehouse.
+  5. strengthen sums  Whatever became of Miss Halvorsen?
+  6. strengthen eyes  They say you could spot a short pound of butter from
+                      across the store.
+  7. strengthen oak   Where did you find oak like this?
+  8. strengthen fit   If anyone can get her through there, Lyle, it's you.
+
+(Type a number, or: beliefs, why NAME, look, hint, goodnight, help)
+
+
+You say, "They say you could spot a short pound of butter from across the
+store."
+
+"From the parking lot, once." He tries to look modest, and can't find the
+place to start. "Fifteen and a half ounces. The manager cried."
+
+  | Up by 38:    I can trust my own eyes. (eyes 56)
+
+You could say:
+  1. follow tape      Let's put a tape on her, and then on the door.
+  2. follow eyes      Come stand by the furnace, and look at them both at
+                      once.
+  3. restore neighbor I brought your ladder back, by the way. I oiled the
+                      hinges.
+  4. strengthen tape  Tell me again about the time you caught the carpet
+                      warehouse.
+  5. strengthen sums  Whatever became of Miss Halvorsen?
+  6. strengthen oak   Where did you find oak like this?
+  7. strengthen fit   If anyone can get her through there, Lyle, it's you.
+
+(Type a number, or: beliefs, why NAME, look, hint, goodnight, help)
+
+
+You say, "Where did you find oak like this?"
+
+"It's the tree that stopped Ray's Buick. Forty miles an hour, and it never
+dropped an acorn." He pats the hull. "Ray was fine. But I thought, there's a
+tree with convictions."
+
+  | Up by 24:    Oak does not squash. (oak 57)
+
+You could say:
+  1. follow tape      Let's put a tape on her, and then on the door.
+  2. follow eyes      Come stand by the furnace, and look at them both at
+                      once.
+  3. restore neighbor I brought your ladder back, by the way. I oiled the
+                      hinges.
+  4. strengthen tape  Tell me again about the time you caught the carpet
+                      warehouse.
+  5. strengthen sums  Whatever became of Miss Halvorsen?
+  6. strengthen fit   If anyone can get her through there, Lyle, it's you.
+
+(Type a number, or: beliefs, why NAME, look, hint, goodnight, help)
+
+
+You say, "Come stand by the furnace, and look at them both at once."
+
+It turns out that he has never stood there. "Huh," he says. "You can't see
+the door for the boat. She must be the wider of the two."
+
+  | Concludes:   The boat is wider than the door. (wider 68)
+
+Then he stops. He has seen where this goes, and he doesn't need it laid out
+twice.
+
+  | Weighs:      fit 45, eyes 56, oak 57, wider 68
+  | Drops:       It will fit somehow. (fit 45)
+  | Takes up:    She is not going out that door. (stuck 98)
+
+Lyle turns around. It takes him a while, as he is out of practice in this
+room. He stands with his arms at his sides and looks at the door, all
+thirty-two inches of it. The furnace comes on, and goes off again. "Well,"
+he says. "That was never going to work."
+
+Marked: door. (To return, type: back door)
+
+You could say:
+  1. restore neighbor I brought your ladder back, by the way. I oiled the
+                      hinges.
+  2. confront         She can't use the door, and she's going to float. So
+                      what gives?
+
+(Type a number, or: beliefs, why NAME, look, hint, goodnight, help)
+
+
+You say something nice about it. Lyle turns pink and finds a pencil.
+
+  | Up by 10:    Water belongs outdoors. (dry 46)
+
+
+You say, "She can't use the door, and she's going to float. So what gives?"
+
+You go through it with him. If the wall stays up and the house stays put and
+she stays in one piece, then she stays here. And if she stays here, and the
+water stays out there...
+
+"Yes, yes," says Lyle. "I'm ahead of you." He takes both pencils from behind
+his ears.
+
+  | Weighs:      house 43, dry 46, whole 61, wall 74, float 87, stuck 98
+  | Drops:       A house stays where you put it. (house 43)
+
+"It isn't the boat that's in the wrong place," says Lyle. "It's the house."
+He has a catalog of jacks. He seems to have had it for some time.
+
+You could say:
+  1. restore neighbor I brought your ladder back, by the way. I oiled the
+                      hinges.
+  2. restore house    There are wrens nesting over your porch light. Who's
+                      going to tell them?
+  3. end the evening  How many jacks would we need?
+
+(Type a number, or: beliefs, why NAME, look, hint, goodnight, help)
+
+
+You say, "There are wrens nesting over your porch light. Who's going to tell
+them?"
+
+"They'd come home and it would be nine feet higher." He puts down the jack
+catalog. "No. You can't do that to a person."
+
+  | Takes back:  A house stays where you put it. (house 91)
+
+Then he stops. He has seen where this goes, and he doesn't need it laid out
+twice.
+
+  | Weighs:      dry 46, whole 61, wall 74, float 87, house 91, stuck 98
+  | Drops:       Water belongs outdoors. (dry 46)
+
+"We've been looking at it backwards," says Lyle. "Why take the boat to the
+water?" He is eyeing the hose. "She only draws two feet."
+
+You could say:
+  1. restore neighbor I brought your ladder back, by the way. I oiled the
+                      hinges.
+  2. restore dry      Aren't those Dot's peaches on the bottom shelf? All
+                      sixty jars?
+  3. end the evening  I'll get the hose.
+
+(Type a number, or: beliefs, why NAME, look, hint, goodnight, help)
+
+
+You say, "Aren't those Dot's peaches on the bottom shelf? All sixty jars?"
+
+"They'd be sealed," he says. You point out that the labels wouldn't. He
+pictures a winter of not knowing whether it's peaches or beets, and who
+would be blamed.
+
+  | Takes back:  Water belongs outdoors. (dry 99)
+
+Then he stops. He has seen where this goes, and he doesn't need it laid out
+twice.
+
+  | Weighs:      whole 61, wall 74, float 87, house 91, stuck 98, dry 99
+  | Drops:       A boat should be in one piece. (whole 61)
+
+"It isn't that she won't go through," says Lyle. "It's that she won't go
+through all at once." He takes down the big saw, and his hand is almost
+steady.
+
+You could say:
+  1. restore neighbor I brought your ladder back, by the way. I oiled the
+                      hinges.
+  2. restore whole    Go ahead, then. Show me which plank you'd start on.
+  3. end the evening  I'll hold the other end of the saw.
+
+(Type a number, or: beliefs, why NAME, look, hint, goodnight, help)
+
+
+What Lyle believes, dearest first:
+  99  dry       Water belongs outdoors.
+  99  dance     Dot was a vision the night we met.
+  98  stuck     She is not going out that door.
+  91  house     A house stays where you put it.
+  87  float     She is going to float.
+  84  craft     She is the best work I ever did.
+  77  bass      My bass was bigger than Ray's.
+  74  wall      Dad's wall stays up.
+  72  dot       Dot is never wrong.
+  68  wider     The boat is wider than the door. (from eyes)
+  57  oak       Oak does not squash.
+  56  eyes      I can trust my own eyes.
+  39  moose     There was a moose at the Dairy Queen. (from eyes, or dot)
+  38  height    I am five foot eleven. (from tape)
+  24  sums      Arithmetic works.
+   7  tape      Tape measures tell the truth.
+
+What he has dropped:
+  61  whole     A boat should be in one piece.
+  45  fit       It will fit somehow.
+  12  neighbor  My neighbor talks sense.
+
