@@ -7,6 +7,9 @@ import ./ties
 pub fn would_take(evening: Evening, belief: Belief) -> Bool {
   claim if result { evening.can_praise(belief) }
 
+  // The cat is the only belief that he holds and may not be praised for.
+  claim if evening.can_praise(belief) and belief != :cat { result }
+
   // What he takes never makes a tie there and then.
   claim if result {
     every other: Belief {

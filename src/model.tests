@@ -7,6 +7,7 @@ pub data Model {
   spent: List<Reason> = [],
   clashes: List<List<Belief>> = [],
   worths: List<Int> = Belief.all.map(belief => belief.worth),
+  praised: Belief? = none,
 }
 
 pub data Drop { involved: Set<Belief>, dropped: Belief, fallen: Set<Belief>, spared: Set<Belief> }
@@ -21,6 +22,16 @@ pub fn Model.believed(self) -> Set<Belief> {
 
     if believed.size == count { return believed }
   }
+}
+
+pub fn Model.praise(edit self, belief: Belief) {
+  @worths[Int(belief)] += 10
+  @praised = belief
+}
+
+// The praised belief counts as half a point dearer than its figure.
+pub fn Model.half_points(self, belief: Belief) -> Int {
+  2 * @worths[Int(belief)] + if @praised == belief { 1 } else { 0 }
 }
 
 pub fn Model.is_new(self, argument: Reason) -> Bool {
@@ -43,7 +54,7 @@ pub fn Model.resolve(edit self) -> List<Drop> {
     }
   }
 
-  cheapest = involved.keys().sorted_by(belief => @worths[Int(belief)])[0]
+  cheapest = involved.keys().sorted_by(belief => @half_points(belief))[0]
   before = copy @arguments
   @arguments.retain(argument => argument.belief != cheapest)
   left = @believed()

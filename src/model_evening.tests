@@ -16,7 +16,6 @@ pub data ModelEvening {
   eased: List<Belief> = [],
   dropped: List<Belief> = [],
   is_over: Bool = false,
-  is_praised: Bool = false,
 }
 
 pub data Turn { drop: Drop, is_repeat: Bool, theory: Belief? }
@@ -90,15 +89,26 @@ pub fn ModelEvening.say(edit self, remark: Remark) -> List<Turn> {
   turns
 }
 
-pub fn ModelEvening.praise(edit self, belief: Belief) {
-  @mind.worths[Int(belief)] += 10
-  @is_praised = true
+// He takes one for any belief that he holds, but for the cat not until he has faced the door or Dot
+// can be asked.
+pub fn ModelEvening.takes_compliment(self, belief: Belief) -> Bool {
+  is_past_the_cat = @lost().has(:fit)
+    or @said.any(line => line.starts_with("Dot? "))
+    or @menu().any(remark => remark.line.starts_with("Dot? "))
+
+  @mind.praised is none and @mind.believed().has(belief) and (belief != :cat or is_past_the_cat)
 }
 
 // Whether `beliefs` would show the same figure twice.
 pub fn ModelEvening.has_tie(self) -> Bool {
   listed = @mind.believed().union(@lost())
   Set.of(listed.map(belief => @worth(belief))).size < listed.size
+}
+
+// Whether, of any two equal figures in `beliefs`, one is the praised belief's.
+pub fn ModelEvening.has_only_praised_ties(self) -> Bool {
+  others = @mind.believed().union(@lost()).filter(belief => @mind.praised != belief)
+  Set.of(others.map(belief => @worth(belief))).size == others.size
 }
 
 pub fn ModelEvening.ending(self) -> Ending {

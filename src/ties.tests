@@ -109,7 +109,7 @@ test "late in an evening, it finds a tie just when the model does" (seed: u32, t
 
   belief = rng.choice(model.mind.believed().keys()) else panic("he believes nothing")
   evening.praise(belief)
-  model.praise(belief)
+  model.mind.praise(belief)
 
   var tried = Set<Text>()
   expect can_arise(evening, belief) == model_can_tie(model, edit tried)

@@ -39,7 +39,7 @@ fn expected_margins(model: ModelEvening, remark: Remark, turns: [Turn]) -> List<
   for turn in turns {
     drop = turn.drop
     scales = drop.involved.keys()
-      .sorted_by(belief => model.worth(belief))
+      .sorted_by(belief => model.mind.half_points(belief))
       .map(belief => "{belief.name} {model.worth(belief)}")
 
     var notes: List<Text> = ["Weighs: {scales.join(", ")}", note(model, "Drops", drop.dropped)]
@@ -103,7 +103,7 @@ fn expected_list(model: ModelEvening) -> Text {
 }
 
 fn rows(model: ModelEvening, beliefs: Set<Belief>) -> List<Text> {
-  beliefs.keys().sorted_by(belief => -model.worth(belief)).map(belief => {
+  beliefs.keys().sorted_by(belief => -model.mind.half_points(belief)).map(belief => {
     supports = model.mind.arguments
       .filter(reason => reason.belief == belief and reason.premises.size > 0)
       .map(reason => names(reason.premises, " + "))
@@ -174,20 +174,17 @@ fn Session.look(edit self, thing: Thing) {
   }
 }
 
-// The model can't look far enough ahead to say which held beliefs he should let go by, which
-// src/ties.tests covers. It follows his choice, and `play_at_random` checks that no harm comes of
-// it.
 fn Session.praise(edit self, belief: Belief) {
   before = copy @game
   told = squeezed(@game.respond("praise {belief.name}").lines)
-  if @model.is_praised {
+  if @model.mind.praised is not none {
     expect told == "You've paid your compliment. Another would make him suspicious."
     expect @game == before
-  } else if @game == before {
+  } else if not @model.takes_compliment(belief) {
     expect told == "Lyle lets that one go by. You still have your compliment."
+    expect @game == before
   } else {
-    expect @model.mind.believed().has(belief)
-    @model.praise(belief)
+    @model.mind.praise(belief)
     expect told
       == "You say something nice about it. Lyle turns pink and finds a pencil. "
         + "| {note(@model, "Up by 10", belief)}"
@@ -235,7 +232,7 @@ fn play_at_random(seed: u32, blind_turns: Int, edit reached: Reached, plain_turn
       session.praise(Belief.all[rng.below(Belief.all.size)])
     }
 
-    expect not session.model.has_tie()
+    expect session.model.has_only_praised_ties()
     session.ask_about_everything()
     session.ask_for_hint()
 
