@@ -1,14 +1,7 @@
 # Notes
 
 ## Open questions about the spec
-- **Should he take a compliment that could lead to a tie?** The ticket has `praise` add 10 to any
-  belief that he holds, but rule 5 allows no ties, so he lets such a compliment go by. That's a lot
-  of them: as the evening opens he takes one only for dance, fit, whole or house. Others open up as
-  the evening goes on. He could take them all if rule 5 allowed equal figures, and the praised belief
-  won the tie.
-- **Should he take one for "like a cat" that would shut the door for good?** At 29 that theory
-  outweighs the soft boat, so he'd never get oak back, and no argument about the door would be left.
-  Rule 6 forbids that, so he lets it go by until Dot can be asked, or he has faced the door.
+None.
 
 ## Rules that must always hold
 Lyle's rules, 1 to 7, are about one evening. `back` and `restart` put another evening in its place.
@@ -19,15 +12,17 @@ Lyle's rules, 1 to 7, are about one evening. `back` and `restart` put another ev
 3. A conclusion falls when it has no other support, and only then. Beliefs can't hold each other up
    in a circle.
 4. Whatever he has dropped stays dropped until he is given a new reason for it.
-5. No two beliefs are ever cherished equally, so I can always tell what he'll drop.
-6. Until the evening is over, I can still get him to face the door, however badly I've argued.
+5. I can always tell what he'll drop: the lowest figure, and of two equal ones, the one that I didn't
+   praise. So only a compliment may make two figures equal.
+6. Until the evening is over, I can still get him to face the door, however badly I've argued and
+   whatever I've praised.
 7. Every ending can be reached, and the one I get fits what he believes.
 8. Coming back, to a mark or in a later run, gives exactly the evening that I had. Whatever I say
    next goes as it would have gone then.
 9. With a notebook, an ending that I've been shown is never lost, however many games are open on it,
    and even if the game is killed or the disk is full. Play never lists one that I haven't reached.
 10. Lyle's rules hold in every evening, whatever a notebook's file contains.
-11. A compliment changes the worth of that one belief, and nothing else in his mind.
+11. A compliment changes how dear that one belief is, and nothing else in his mind.
 12. He takes one compliment at most in an evening, however I come back to it.
 13. A game never saves over a file whose contents have changed since it last read or wrote them,
     unless the file is now missing or empty.
@@ -43,9 +38,8 @@ Lyle's rules, 1 to 7, are about one evening. `back` and `restart` put another ev
 - Each remark can be made once, and is offered only while he believes what it relies on.
 - A belief can be strengthened or eased only while he holds it. A new reason also makes it dearer.
 - A compliment isn't a remark. Its 10 stay with the belief even if he drops it and takes it back.
-- He lets a compliment go by if it would make a tie, at once or after anything that could still be
-  said. A dropped belief counts, since `beliefs` shows its worth, but one that he has never held
-  doesn't. What has been looked at makes no difference.
+- The praised belief comes after its equal in "Weighs", and before its equal in either part of
+  `beliefs`.
 - The first time that he drops tape, sums, eyes or oak, he takes up a theory in its place. The one
   new reason for that belief is offered once the theory is gone, so a second drop is for good.
 - The last comfort about the fit is offered only after he has dropped something.

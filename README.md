@@ -47,15 +47,17 @@ Typing `1` three times gets you this far:
 He takes one in an evening. Marks and the notebook keep it, and you can pay it again after `restart`,
 or by going `back` to before it.
 
-If he lets it go by, you still have it. He does that when you don't name a belief that he holds, and
-in two other cases:
+That may make two figures equal, at once or later. The praised belief then counts as the dearer of
+the two, even if he has dropped it and taken it back. So he always drops the lowest figure, and of
+two equal ones, the one that you didn't praise.
 
-- **It could leave two beliefs equally dear,** at once or after anything that you could still say.
-  As the evening opens, that leaves only dance, fit, whole and house, but others open up. Tape at 17
-  could come to tie with a theory about basements, for instance, and once you've asked about the
-  carpet warehouse it's safe to praise. He can take most of a second to think this through.
-- **It would leave no way to get him to face the door.** That's only so of the cat, until Dot can be
-  asked.
+He takes a compliment for any belief that he holds, unless it would leave no way to get him to face
+the door. That's only so of the cat, until Dot can be asked or he has faced the door. If he lets one
+go by, you still have it.
+
+A compliment can close off a remark or an ending for that evening, and he won't warn you. Praise
+fibs, and he may never take his tape back. Praise float, and he may never give up the lake. **Dot's
+clues assume no compliment.**
 
 ## Trying another way
 
@@ -93,7 +95,8 @@ in any order.
 
 - He never holds all of a contradiction that has been laid out for him, and never forgets one.
 - Each drop is over such a contradiction, while he still holds all of it. He weighs exactly the
-  clashing beliefs and what they rest on, and drops the least cherished.
+  clashing beliefs and what they rest on, and drops one with the lowest figure. That's never the
+  praised belief if another has the same figure.
 - Anything else that he loses has lost its support. Every conclusion that he keeps rests on beliefs
   that he still holds, and never on a circle.
 - As he makes each drop, he records exactly what fell with it, and what was kept by other support.
@@ -112,10 +115,11 @@ remarks the script has.
 - Apart from `back` and `restart`, only a numbered remark or a compliment changes his mind. Neither
   makes him forget a contradiction, or gives him a belief back without a new reason.
 - Asking, looking and praising never end the evening or the game, or make a remark unsayable.
-- A compliment that he takes adds 10 to the named belief, and changes nothing else in his mind. One
-  that he doesn't take changes nothing at all.
-- He takes a compliment only for a belief that he holds, and never one that makes a tie at once. That
-  it can't lead to a later tie, and that he takes the ones that he should, are only tested.
+- A compliment that he takes adds 10 to the named belief, makes it the dearer of two equals for the
+  rest of the evening, and changes nothing else in his mind. One that he doesn't take changes nothing
+  at all.
+- He takes a compliment only for a belief that he holds. While you have yours and the evening isn't
+  over, he takes it for any of those but the cat. When he takes it for the cat is only tested.
 - He takes one compliment at most in an evening. No line but `back` or `restart` gives it back.
 - Each of the thirteen endings comes only when he believes what its story takes for granted, as
   `fits` in src/endings.stet lists it. So he never chooses to open the wall, saw up the boat, lift
@@ -137,7 +141,7 @@ These hold of marks, endings and saving (src/game.stet, src/main.stet and src/no
 **The proofs cover one run of the game.** That the right game is saved, and that the next run gets it
 back, are only tested. That includes your marks, your endings and whether you've paid your
 compliment. Lyle's proved rules do hold in any evening that a notebook opens, whatever its file
-contains, but refusing a file whose compliment makes a tie is only tested.
+contains, but refusing a file with a compliment that he wouldn't have taken is only tested.
 
 The proofs stop before anything is put into words. They don't cover how a typed line is read, what
 the script's remarks say or which of them are offered, or the hints. Nor do they rule out a panic.
@@ -150,7 +154,7 @@ In every case:
   test/every_evening.stet visits all of the 429,000 or so states that come before the door, with
   everything looked at. It counts two states as one if only the order of events differs. It also
   tries a compliment for the cat at every point, and slow/every_compliment.stet tries all the others.
-- That with no compliment, no two beliefs can ever be cherished equally, whichever remarks are made.
+- That only the praised belief can ever have the same figure as another, whichever remarks are made.
 - That the one new reason for tape, sums, eyes or oak waits for its theory to go, and the script's
   other rules about when comfort and Dot are offered (src/script.tests).
 - That he quotes the boat's width only while he believes it. Nothing checks the rest of his words
@@ -163,12 +167,11 @@ On random games, typed a line at a time and compared with a simple model (src/tr
   and every ending. The model reads the same script, so it can't tell if a remark's words don't
   match what the remark does.
 - That each hint can be typed, and doesn't end the evening.
-- That a compliment that he takes never leads to a tie.
+- That he takes just the compliments that he should, and that equal figures are listed in the right
+  order.
 
-On other random games (src/ties.tests, src/record.tests and src/notebook.tests):
+On other random games (src/record.tests and src/notebook.tests):
 
-- That his look ahead for ties overlooks no worth or belief that later turns up. Late in an evening,
-  it finds a tie just when a model that tries everything does.
 - That a game that's written down and read back after every line is the same game, and gives the
   same answers.
 
@@ -181,7 +184,8 @@ On a simulated machine (src/main.tests):
 
 On sample games:
 
-- That Dot's hints lead to a plan after random play, even if you haven't looked around.
+- That Dot's hints lead to a plan after random play, even if you haven't looked around, and
+  whatever you've praised.
 - That once he's asked what gives, he always has just one plan, and agreeing to it gets that plan's
   ending. And that Dot says he can be talked out of a plan only when he can. The ways out are tried
   in every order, after one route to the door.
@@ -198,7 +202,7 @@ The proofs about a remark rely on that check.
 
 src/beliefs.stet lists the beliefs, src/script/ has what you can say, and src/lyle.stet has his side.
 src/evening.stet applies a remark to his mind, and src/game.stet turns each line into a page of
-text. src/compliment.stet decides which compliments he takes, with src/ties.stet looking ahead.
+text. src/compliment.stet decides which compliments he takes.
 src/record.stet writes an evening down and plays it again, and src/notebook.stet has the file's
 form. Only src/notebook_file.stet touches that file, and only src/main.stet reads lines or prints
 pages.

@@ -3,9 +3,9 @@ import ./playing { after, is_offered, play }
 
 const like_a_cat: List<Str> = ["butter", "furnace", "Pick two"]
 
-test "he takes one for a belief that he holds, unless it could make a tie" {
-  expect would_take(Evening(), each(:house, :fit)) and would_take(after(["carpet"]), :tape)
-  expect not would_take(Evening(), each(:wider, :bass, :tape))
+test "as the evening opens, he takes one for any of his 17 beliefs, and no other" {
+  taken = Belief.all.filter(belief => would_take(Evening(), belief))
+  expect taken.size == 17 and taken.all(belief => Evening().mind.holds(belief))
   expect not would_take(after(["praise house"]), :whole)
 }
 

@@ -112,7 +112,7 @@ test "once he's asked what gives, he always has one plan, and agreeing gets that
 }
 
 test "a compliment doesn't change that" {
-  praise = each("praise house", "praise whole", "praise stuck")
+  praise = "praise {each("dry", "house", "whole", "wall", "float", "stuck")}"
   check_plans(after(to_the_door + [praise, "wall", "stairs"]), false)
 }
 

@@ -18,6 +18,7 @@ pub type Evening {
   sacrificed: Set<Belief> = Set(),
 }
   claim if @ending is some(ending) { endings.fits(ending, @mind, @eased) }
+  claim @mind.favorite() == @compliment?.belief
   claim every method { forgets_nothing(old @mind, @mind) }
   claim every method { gains_only_new_reasons(old @mind, @mind) }
   claim every method {
@@ -91,7 +92,7 @@ pub fn Evening.can_praise(self, belief: Belief) -> Bool {
 }
 
 // This is `before`, with its one compliment spent on a belief that he holds. That belief is dearer
-// by 10, and nothing else is different.
+// by 10 and is his favorite, and nothing else is different.
 pub spec fn Evening.is_praised_from(self, before: Evening, belief: Belief) -> Bool {
   before.compliment is none
     and is_backed(before.mind.standing, belief)
@@ -99,6 +100,7 @@ pub spec fn Evening.is_praised_from(self, before: Evening, belief: Belief) -> Bo
     and paid.belief == belief
     and identical(self, Evening { ..before, mind: @mind, compliment: @compliment })
     and @mind.differs_only_in_worths(before.mind)
+    and @mind.favorite() == belief
     and every other: Belief {
       @mind.exact_worth(other)
         == before.mind.exact_worth(other) + if other == belief { 10 } else { 0 }
@@ -110,6 +112,7 @@ pub fn Evening.praise(edit self, belief: Belief) {
   claim @is_praised_from(old self, belief)
 
   @mind.shift(belief, compliment_worth)
+  @mind.favor(belief)
   @compliment = Compliment { belief, after: @said.size }
 }
 

@@ -30,7 +30,7 @@ const commands: List<(Text, Text)> = [
   ("look THING", "look at something, as in: look door"),
   (
     "praise NAME",
-    "make a belief that he holds dearer by 10, once an evening, as in: praise house. He lets it go by if it could ever make two beliefs equally dear, or keep him from facing the door",
+    "make a belief that he holds dearer by 10, once an evening, as in: praise house. Of two equal figures, the praised one counts as the dearer. He lets it go by if it would leave no way to get him to face the door",
   ),
   ("hint", "get advice from upstairs"),
   ("goodnight", "go home, and let him act on what he now believes"),

@@ -152,10 +152,9 @@ test "he takes a compliment for sums, and drops oak in its place" {
 }
 
 test "a compliment that he doesn't take changes nothing" {
-  // No name, no belief, one that he hasn't come to, one that he has dropped, and three that he
-  // holds: a tie at once, a tie later, and the cat.
+  // No name, no belief, one that he hasn't come to, one that he has dropped, and the cat.
   lines: List<Str> = ["6", "2", "1"]
-  line = "praise {each("", "boat", "house please", "stuck", "oak", "bass", "moose", "cat")}"
+  line = "praise {each("", "boat", "house please", "stuck", "oak", "cat")}"
   expect answer(lines + [line]) == "Lyle lets that one go by. You still have your compliment."
   expect after(lines + [line]) == after(lines)
 }

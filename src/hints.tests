@@ -1,4 +1,6 @@
 import random
+import ./beliefs { Belief }
+import ./compliment
 import ./playing { after, losing_oak_twice, to_the_door }
 import ./script
 
@@ -70,8 +72,9 @@ test "she says that he can be talked out of a plan just when he can" {
 }
 
 test "she's as right about that after a compliment" {
-  praise = each("praise house", "praise whole", "praise stuck")
-  expect check_last_words(after(to_a_plan + [praise, "wall", "stairs"])).size == 5
+  praise = "praise {each("dry", "house", "whole", "wall", "float", "stuck")}"
+  evening = after(to_the_door + [praise, "ladder", "what gives", "wall", "stairs"])
+  expect check_last_words(evening).size == 5
 }
 
 // A player who says things at random, short of ending the evening. One who never looks around finds
@@ -95,6 +98,24 @@ test "however badly it has gone, he can still be brought to a plan" (
   for _ in 0..turns { blunder(edit evening, edit rng, looks) }
   follow(edit evening)
   expect has_a_plan(evening)
+}
+
+test "so he can after any compliment that he takes" (
+  seed: u32,
+  before: Turns,
+  later: Turns,
+  looks: Bool,
+) {
+  var evening = Evening(), rng = random.new(seed)
+  for _ in 0..before / 2 { blunder(edit evening, edit rng, looks) }
+  for belief in Belief.all {
+    if not compliment.would_take(evening, belief) { continue }
+    var praised = copy evening
+    praised.praise(belief)
+    for _ in 0..later / 2 { blunder(edit praised, edit rng, looks) }
+    follow(edit praised)
+    expect has_a_plan(praised)
+  }
 }
 
 test "every remark in the script is offered in some evening" {

@@ -119,7 +119,7 @@ test "a full disk stops the game at the first change, without its answer" with s
   with_game(() => {
     _ = with_notebook("look door\nmark a\n1\n")
     before = read_file("lyle.notes")
-    idle = "beliefs\nhint\nlook door\n0\nback b\nmark door\nendings\nclue 1\npraise bass\n"
+    idle = "beliefs\nhint\nlook door\n0\nback b\nmark door\nendings\nclue 1\npraise wider\n"
     answers = with_notebook(idle).stdout
     set_disk_fault(:full)
     outcome = with_notebook(

@@ -14,13 +14,16 @@ pub data Revision {
   spared: List<Belief>,
 }
 
+// `shifts` is how far conversation has moved each belief from its first worth. The `favorite`
+// counts as the dearer of two that are worth the same.
+type Worths { shifts: Map<Belief, Int> = Map(), favorite: Belief? = none }
+
 pub type Mind {
   pub readonly standing: List<Reason> = [],
   // Every reason that he has ever accepted, whether or not it still stands.
   pub readonly heard: List<Reason> = [],
   pub readonly clashes: List<Clash> = [],
-  // How far conversation has moved each belief from its first worth.
-  shifts: Map<Belief, Int> = Map(),
+  worths: Worths = Worths {},
 }
   claim is_consistent(@standing, @clashes)
   claim is_grounded(@standing)
@@ -58,19 +61,26 @@ pub fn Mind.has_ever_held(self, belief: Belief) -> Bool { backs(@heard, belief) 
 pub fn Mind.worth(self, belief: Belief) -> Int {
   claim result == @exact_worth(belief)
 
-  worth_after(@shifts, belief)
+  @worths.of(belief)
 }
 
-pub spec fn Mind.exact_worth(self, belief: Belief) -> Int { exact_worth(@shifts, belief) }
+// Sorts beliefs from the one that he would drop first to the one that he would drop last.
+pub fn Mind.rank(self, belief: Belief) -> (Int, Bool) { @worths.rank(belief) }
 
-fn worth_after(shifts: Map<Belief, Int>, belief: Belief) -> Int {
-  claim result == exact_worth(shifts, belief)
+pub spec fn Mind.exact_worth(self, belief: Belief) -> Int { @worths.exact(belief) }
 
-  belief.worth + (shifts.get(belief) else 0)
+pub spec fn Mind.favorite(self) -> Belief? { @worths.favorite }
+
+fn Worths.of(self, belief: Belief) -> Int {
+  claim result == @exact(belief)
+
+  belief.worth + (@shifts.get(belief) else 0)
 }
+
+fn Worths.rank(self, belief: Belief) -> (Int, Bool) { (@of(belief), @favorite == belief) }
 
 pub spec fn Mind.differs_only_in_worths(self, other: Mind) -> Bool {
-  identical(self, Mind { ..other, shifts: @shifts })
+  identical(self, Mind { ..other, worths: @worths })
 }
 
 // Makes a belief dearer, or with a negative amount, easier to give up.
@@ -81,9 +91,17 @@ pub fn Mind.shift(edit self, belief: Belief, amount: Int) {
   }
 
   claim @standing == old @standing
-  claim @differs_only_in_worths(old self)
+  claim @differs_only_in_worths(old self) and @favorite() == (old self).favorite()
 
-  @shifts.get_or_insert(belief, 0) += amount
+  @worths.shifts.get_or_insert(belief, 0) += amount
+}
+
+// From now on, this belief counts as the dearer of two that are worth the same.
+pub fn Mind.favor(edit self, belief: Belief) {
+  claim @differs_only_in_worths(old self) and @favorite() == belief
+  claim every other: Belief { @exact_worth(other) == (old self).exact_worth(other) }
+
+  @worths.favorite = belief
 }
 
 // He takes a reason only if it's new to him and he believes its premises. It may revive a
@@ -99,7 +117,7 @@ pub fn Mind.hear(edit self, reason: Reason) -> List<Revision> {
 
   // It costs him nothing unless it completes a contradiction.
   claim if is_consistent(old @standing + [reason], @clashes) { result.is_empty() }
-  claim every revision in result { is_cheapest(revision, @shifts) }
+  claim every revision in result { is_cheapest(revision, @worths) }
   claim every other in old @standing { is_accounted_for(other, @standing, result) }
   claim every revision in result { weighs_a_clash(revision, @clashes) }
   claim if (old self).accepts(reason) {
@@ -109,7 +127,7 @@ pub fn Mind.hear(edit self, reason: Reason) -> List<Revision> {
   if not @accepts(reason) { return [] }
   @heard.push(reason)
   @standing.push(reason)
-  settle(edit @standing, @clashes, @shifts)
+  settle(edit @standing, @clashes, @worths)
 }
 
 pub fn Mind.accepts(self, reason: Reason) -> Bool {
@@ -123,29 +141,33 @@ pub fn Mind.accepts(self, reason: Reason) -> Bool {
 pub fn Mind.lay_out(edit self, clash: Clash) -> List<Revision> {
   claim @clashes.has(clash)
   claim if not (old self).holds_all(clash) { result.is_empty() and @standing == old @standing }
-  claim every revision in result { is_cheapest(revision, @shifts) }
+  claim every revision in result { is_cheapest(revision, @worths) }
   claim every reason in old @standing { is_accounted_for(reason, @standing, result) }
   claim every revision in result { weighs_a_clash(revision, @clashes) }
   claim names_the_losses(result, old @standing, @standing)
 
   @clashes.push(clash)
-  settle(edit @standing, @clashes, @shifts)
+  settle(edit @standing, @clashes, @worths)
 }
 
 // It was the cheapest belief that he weighed, over a contradiction that he knows of.
 pub spec fn Mind.stands_by(self, revision: Revision) -> Bool {
-  is_cheapest(revision, @shifts) and weighs_a_clash(revision, @clashes)
+  is_cheapest(revision, @worths) and weighs_a_clash(revision, @clashes)
 }
 
-spec fn is_cheapest(revision: Revision, shifts: Map<Belief, Int>) -> Bool {
-  revision.weighed.has(revision.dropped) and every belief in revision.weighed {
-    exact_worth(shifts, revision.dropped) <= exact_worth(shifts, belief)
+// It has the lowest figure, and is the favorite only if no other has that figure too.
+spec fn is_cheapest(revision: Revision, worths: Worths) -> Bool {
+  dropped = revision.dropped
+  revision.weighed.has(dropped) and every belief in revision.weighed {
+    if worths.favorite == dropped and belief != dropped {
+      worths.exact(dropped) < worths.exact(belief)
+    } else {
+      worths.exact(dropped) <= worths.exact(belief)
+    }
   }
 }
 
-spec fn exact_worth(shifts: Map<Belief, Int>, belief: Belief) -> Int {
-  belief.worth + (shifts.get(belief) else 0)
-}
+spec fn Worths.exact(self, belief: Belief) -> Int { belief.worth + (@shifts.get(belief) else 0) }
 
 spec fn is_accounted_for(reason: Reason, standing: [Reason], revisions: [Revision]) -> Bool {
   standing.has(reason)
@@ -168,18 +190,14 @@ pub spec fn names_the_losses(revisions: [Revision], before: [Reason], after: [Re
 }
 
 // One drop may not be enough, since what clashes may have other support.
-fn settle(
-  edit standing: List<Reason>,
-  clashes: [Clash],
-  shifts: Map<Belief, Int>,
-) -> List<Revision> {
+fn settle(edit standing: List<Reason>, clashes: [Clash], worths: Worths) -> List<Revision> {
   proved require is_grounded(standing)
   claim terminates
   claim is_grounded(standing) and is_consistent(standing, clashes)
   claim every reason in standing { (old standing).has(reason) }
   claim result.is_empty() == is_consistent(old standing, clashes)
   claim if result.is_empty() { standing == old standing }
-  claim every revision in result { is_cheapest(revision, shifts) }
+  claim every revision in result { is_cheapest(revision, worths) }
   claim every revision in result { weighs_a_clash(revision, clashes) }
   claim names_the_losses(result, old standing, standing)
 
@@ -204,7 +222,7 @@ fn settle(
     invariant every reason in old standing { is_accounted_for(reason, standing, revisions) }
 
     spec before = standing
-    revision = drop_cheapest(edit standing, clash, shifts)
+    revision = drop_cheapest(edit standing, clash, worths)
     proof beliefs.one_fewer(
       belief => is_backed(before, belief),
       belief => is_backed(standing, belief),
@@ -216,11 +234,11 @@ fn settle(
   revisions
 }
 
-fn drop_cheapest(edit standing: List<Reason>, clash: Clash, shifts: Map<Belief, Int>) -> Revision {
+fn drop_cheapest(edit standing: List<Reason>, clash: Clash, worths: Worths) -> Revision {
   proved require is_grounded(standing)
   proved require every belief in clash { is_backed(standing, belief) }
   claim result.weighed == support.involved(old standing, clash)
-  claim is_cheapest(result, shifts)
+  claim is_cheapest(result, worths)
   claim standing == support.surviving(old standing, result.dropped)
   claim is_backed(old standing, result.dropped)
   claim every belief: Belief {
@@ -237,7 +255,7 @@ fn drop_cheapest(edit standing: List<Reason>, clash: Clash, shifts: Map<Belief, 
   }
 
   weighed = support.involved(standing, clash)
-  dropped = weighed.min_by(belief => worth_after(shifts, belief)) else panic("a clash isn't empty")
+  dropped = weighed.min_by(belief => worths.rank(belief)) else panic("a clash isn't empty")
   kept = support.surviving(standing, dropped)
 
   var fallen = List<Belief>(), spared = List<Belief>()

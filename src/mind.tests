@@ -39,6 +39,14 @@ test "strengthening and easing change what he drops" {
   expect dropped(eased.lay_out([:fit, :wider])) == [:fit]
 }
 
+test "of two that are worth the same, he keeps his favorite" {
+  (favorite, other) = each((Belief.tape, Belief.eyes), (Belief.eyes, Belief.tape))
+  var mind = measured()
+  mind.shift(:tape, 11)
+  mind.favor(favorite)
+  expect dropped(mind.lay_out([:tape, :eyes])) == [other]
+}
+
 test "only a new reason brings a belief back, and its old conclusions stay dropped" {
   var mind = measured()
   _ = mind.lay_out([:fit, :wider])
@@ -62,6 +70,7 @@ type Step =
   | argue(Topic, Topic, Topic?)
   | confront(Topic, Topic)
   | shift(Topic, i8)
+  | match_with(Topic, Topic)
 
 fn as_drop(revision: Revision) -> Drop {
   Drop {
@@ -92,11 +101,17 @@ test "a mind agrees with the model" (steps: List<Step>) {
         revisions = mind.lay_out([all[first], all[second]])
         model.clashes.push([all[first], all[second]])
       }
-      // These five worths differ by less than 100, so no shift makes a tie, which the spec rules
-      // out.
+      // These five worths differ by less than 100, so a tie can only be with the praised belief.
       :shift(topic, hundreds) => {
         mind.shift(all[topic], Int(hundreds) * 100)
         model.worths[topic] += Int(hundreds) * 100
+      }
+      // One belief is praised, by just enough to equal another.
+      :match_with(topic, other) => if model.praised is none {
+        mind.shift(all[topic], model.worths[other] - model.worths[topic])
+        mind.favor(all[topic])
+        model.worths[topic] = model.worths[other]
+        model.praised = all[topic]
       }
     }
 

@@ -99,12 +99,6 @@ pub fn ModelEvening.takes_compliment(self, belief: Belief) -> Bool {
   @mind.praised is none and @mind.believed().has(belief) and (belief != :cat or is_past_the_cat)
 }
 
-// Whether `beliefs` would show the same figure twice.
-pub fn ModelEvening.has_tie(self) -> Bool {
-  listed = @mind.believed().union(@lost())
-  Set.of(listed.map(belief => @worth(belief))).size < listed.size
-}
-
 // Whether, of any two equal figures in `beliefs`, one is the praised belief's.
 pub fn ModelEvening.has_only_praised_ties(self) -> Bool {
   others = @mind.believed().union(@lost()).filter(belief => @mind.praised != belief)

@@ -52,7 +52,7 @@ fn tell_move(edit page: Page, move: Move, mind: Mind) {
 fn tell_sacrifice(edit page: Page, sacrifice: Sacrifice, mind: Mind) {
   revision = sacrifice.revision
   scales = revision.weighed
-    .sorted_by(belief => mind.worth(belief))
+    .sorted_by(belief => mind.rank(belief))
     .map(belief => "{belief.name} {mind.worth(belief)}")
 
   page.gap()

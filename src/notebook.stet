@@ -3,7 +3,7 @@ import json { Json }
 import ./endings { Ending }
 import ./evening { Evening }
 import ./game { Game }
-import ./record { Record, Replayer }
+import ./record { Record }
 
 pub const heading = "It Will Fit Somehow: a notebook\n"
 
@@ -25,12 +25,10 @@ pub fn encode(game: Game) -> Text {
 pub fn decode(bytes: [u8]) -> Game {
   body = bytes.strip_prefix(heading) else fail Refusal.not_a_notebook
   contents = json.decode_saved<Contents>(body) catch _ { fail Refusal.not_a_notebook }
-  var marks = Map<Text, Evening>(), replayer = Replayer()
-  for name, marked in contents.marks { marks[name] = replay(edit replayer, marked) }
-  evening = replay(edit replayer, contents.evening)
+  var marks = Map<Text, Evening>()
+  for name, marked in contents.marks { marks[name] = replay(marked) }
+  evening = replay(contents.evening)
   Game.resume(evening, marks, Set.of(contents.found)) else fail Refusal.unreachable
 }
 
-fn replay(edit replayer: Replayer, record: Record) -> Evening {
-  replayer.replay(record) else fail Refusal.unreachable
-}
+fn replay(record: Record) -> Evening { record.replay() else fail Refusal.unreachable }

@@ -17,9 +17,6 @@ fn random_line(edit rng: random.Rng) -> Text {
 }
 
 test "a game that's put away after every line goes just as one that never is" (seed: u32) {
-  // Each reopening decides on its compliments again, and a few of those take most of a second.
-  set_time_limit(120s)
-
   var steady = Game(), reopened = Game(), rng = random.new(seed)
   var lines: List<Text> = if seed % 2 == 0 { typed_to_the_door.map(line => "{line}") } else { [] }
   for _ in 0..60 { lines.push(random_line(edit rng)) }

@@ -2,7 +2,6 @@
 // The only way back to an evening is to play it again, so no record can make him break his rules.
 import json { Json }
 import ./basement { Thing }
-import ./beliefs { Belief }
 import ./compliment
 import ./endings { Ending }
 import ./evening { Compliment, Evening }
@@ -22,25 +21,14 @@ pub fn Record.of(evening: Evening) -> Record {
   }
 }
 
-// Deciding on a compliment can take most of a second, and any number of marks may share one. So
-// this remembers those that he has taken, each with the remarks that came before it.
-pub type Replayer { taken: Set<(List<Text>, Belief)> = Set() }
-
-pub fn Replayer.new() -> Replayer { Replayer {} }
-
-pub fn Record.replay(self) -> Evening? {
-  var replayer = Replayer()
-  replayer.replay(self)
-}
-
 // Returns none if no play could have gone this way.
-pub fn Replayer.replay(edit self, record: Record) -> Evening? {
+pub fn Record.replay(self) -> Evening? {
   var evening = Evening()
 
   // Looking can be done at any time and only adds to what's on offer, so it can all come first.
-  for thing in record.seen { evening.look(thing) }
-  for line in record.said {
-    @praise_if_due(edit evening, record)
+  for thing in @seen { evening.look(thing) }
+  for line in @said {
+    @praise_if_due(edit evening)
     offers = evening.offers()
     remark = try offers.first_where(offer => offer.line == line)
 
@@ -48,18 +36,15 @@ pub fn Replayer.replay(edit self, record: Record) -> Evening? {
     _ = evening.say(remark)
   }
 
-  @praise_if_due(edit evening, record)
-  if record.ending is not none { evening.end() }
-  if Record.of(evening) == record { evening } else { none }
+  @praise_if_due(edit evening)
+  if @ending is not none { evening.end() }
+  if Record.of(evening) == self { evening } else { none }
 }
 
 // A compliment that he wouldn't take goes unpaid, and then the evening doesn't match its record.
-fn Replayer.praise_if_due(edit self, edit evening: Evening, record: Record) {
-  paid = record.compliment else return
-  if paid.after != evening.said.size or not evening.can_praise(paid.belief) { return }
-  occasion = (evening.said.keys(), paid.belief)
-  if @taken.has(occasion) or compliment.would_take(evening, paid.belief) {
-    @taken.add(occasion)
+fn Record.praise_if_due(self, edit evening: Evening) {
+  paid = @compliment else return
+  if paid.after == evening.said.size and compliment.would_take(evening, paid.belief) {
     evening.praise(paid.belief)
   }
 }

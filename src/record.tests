@@ -1,4 +1,5 @@
 import random
+import ./beliefs { Belief }
 import ./playing { after, losing_oak_twice, to_the_door }
 
 fn check_replay(evening: Evening) {
@@ -33,30 +34,22 @@ test "a compliment is paid again at the point where it was paid" {
   left.end()
   check_replay(left)
 
-  // He takes this one only after the carpet.
   check_replay(after(["carpet", "praise tape", "Halvorsen", "put a tape"]))
+  check_replay(after(["carpet", "praise bass"]))
+  check_replay(after(["praise tape", "carpet"]))
 }
 
 test "a compliment that he wouldn't have taken then is refused" {
   (phrases, belief, remarks): (List<Str>, Belief, Int) = each(
     (["carpet"], :house, each(-1, 2, Int.max_value())),
-    (["carpet"], each(:wider, :bass), 1),
-    (["carpet"], :tape, 0),
+    (["carpet"], :wider, 1),
+    (["furnace"], :wider, 0),
     (["butter", "furnace", "Pick two"], :cat, 3),
     (["butter", "furnace", "Pick two", "get a winch"], :house, 4),
   )
 
   forged = Record { ..Record.of(after(phrases)), compliment: Compliment { belief, after: remarks } }
   expect forged.replay() is none
-}
-
-test "a compliment that he took at one point doesn't vouch for another" {
-  var replayer = Replayer()
-  real = Record.of(after(["carpet", "praise tape"]))
-  expect replayer.replay(real) is not none and replayer.replay(real) == real.replay()
-  expect replayer.replay(Record { ..real, said: Record.of(after(["Halvorsen"])).said }) is none
-  expect replayer.replay(Record { ..real, compliment: Compliment { belief: :bass, after: 1 } })
-    is none
 }
 
 test "a record that no play could have made is refused" {

@@ -22,7 +22,7 @@ test "no two remarks have the same line, which is how an evening remembers them"
   expect Set.of(remarks.map(remark => remark.line)).size == remarks.size
 }
 
-test "no two beliefs can ever be cherished equally" {
+test "without a compliment, no two beliefs can ever be cherished equally" {
   var taken = Set<Int>()
   for belief in beliefs.Belief.all {
     var worths = Set.of([belief.worth])

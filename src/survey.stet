@@ -5,8 +5,10 @@ import ./mind { Mind }
 import ./page { Page }
 
 pub fn list_beliefs(edit page: Page, mind: Mind) {
-  known =
-    Belief.all.filter(belief => mind.has_ever_held(belief)).sorted_by(belief => -mind.worth(belief))
+  known = Belief.all
+    .filter(belief => mind.has_ever_held(belief))
+    .sorted_by(belief => mind.rank(belief))
+    .reversed()
 
   page.prose("What Lyle believes, dearest first:")
   for belief in known.filter(each => mind.holds(each)) { add_row(edit page, mind, belief) }

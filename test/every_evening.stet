@@ -14,7 +14,6 @@ import /src/evening { Evening }
 import /src/hints
 import /src/remark { Remark }
 import /src/script
-import /src/ties
 
 // A remark, by its position in the script, or the compliment.
 type Step = say(Int) | praise(Belief)
@@ -58,15 +57,9 @@ fn saying(remark: Remark) -> Step {
   :say(script.remarks.find(remark) else panic("it isn't in the script"))
 }
 
-// Looking ahead for ties from every state would take hours. So the search pays those compliments
-// too, and stops only where the tie comes. That visits more states than play can, and misses none.
-fn Visit.is_tied(self) -> Bool {
-  @evening.compliment is some(paid) and ties.is_tied(@evening.mind, paid.belief)
-}
-
 // Two visits with the same key differ only in the order that things happened in. That order could
-// only matter if beliefs tied, or two contradictions came back at once, and the search stops at
-// the one and the script's own tests rule out the other.
+// only matter if two unpraised beliefs tied, or two contradictions came back at once, and the
+// script's own tests rule out both.
 fn Visit.key(self) -> Text {
   mind = @evening.mind
   spent = mind.heard.filter(reason => not mind.standing.has(reason))
@@ -93,14 +86,11 @@ fn Visit.explore(self, praisable: [Belief]) -> List<(Text, Route)> {
   }
 
   praised = praisable
-    .filter(
-      belief => @evening.can_praise(belief) and not compliment.shuts_the_door(@evening, belief)
-    )
+    .filter(belief => compliment.would_take(@evening, belief))
     .map(belief => @after(:praise(belief)))
 
   var onward = List<(Text, Route)>()
   for next in ways_on + praised {
-    if next.is_tied() { continue }
     if next.evening.mind.holds(:fit) {
       onward.push((next.key(), next.route))
     } else if not next.evening.mind.holds(:stuck) {

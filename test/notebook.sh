@@ -68,11 +68,15 @@ for name in folder pipe /dev/zero /dev/null; do check_refused "$name"; done
 printf 'restart\nback m500\n2\ngoodnight\n' | "$PROGRAM" --notebook many.notes > out
 grep -qF 'THE END: Inland Waters' out
 
-# These all share the compliment that takes longest to decide on. Deciding again for each of them
-# would take minutes.
+# Compliments don't keep a notebook from opening at once, whether marks share one or not.
 {
+  for first in $(seq 8); do
+    for second in $(seq 7); do
+      printf '%s\n' "$first" "$second" 'praise sums' "mark s$first$second" restart
+    done
+  done
   printf '%s\n' 2 1 'praise sums'
   seq -f 'mark m%g' 500
 } | "$PROGRAM" --notebook praised.notes > out
-printf 'restart\nback m500\nwhy sums\n' | timeout 60 "$PROGRAM" --notebook praised.notes > out
+printf 'restart\nback m500\nwhy sums\n' | timeout 10 "$PROGRAM" --notebook praised.notes > out
 grep -qF 'Cherished:  34' out
