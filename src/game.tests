@@ -35,6 +35,11 @@ test "a number that isn't on the menu says nothing" {
   expect answer([number, "say"]) == answer(["say"])
 }
 
+test "a full stop doesn't make a line nonsense" {
+  line = each("1.", "why tape?", "look door.", "praise house!")
+  expect answer([line]) == answer([line[..line.size - 1]])
+}
+
 test "he can't be asked about a belief that hasn't come up" {
   expect answer(["why stuck"]) == answer(["why xyzzy"])
   expect answer(["1", "1", "1", "why tape"]).starts_with("He has dropped")

@@ -27,6 +27,7 @@ check second_run '1\nrestart\n3\n1\nlook door\n4\nlook bench\n4\nlook boat\n4\n6
 check third_run 'back\nback door\nlook wall\n3\n2\n2\n2\n3\nendings\nquit\n' --notebook lyle.notes
 : > lyle.notes
 check empty_file 'back\nclue\nquit\n' --notebook lyle.notes
+check full_stops '1.\nwhy tape?\nlook door.\npraise house!\nmark Quiz.\n1 ?! \nback quiz...\n.\n1.5\ngoodnight!\nendings?\n'
 
 check praise_once 'praise house\nbeliefs\nwhy house\npraise dance\npraise house\npraise\n'
 check praise_let_go_by 'praise\npraise boat\npraise wider\n1\n1\n1\npraise tape\npraise height\n  PRAISE the  Dance \nbeliefs\n'
