@@ -55,6 +55,7 @@ Lyle's rules, 1 to 7, are about one evening. `back` and `restart` put another ev
   wall while he doubts tape or sums, the hole is too small.
 - After an ending, one line saying that the evening is over answers a number, `say`, an empty line,
   `look`, `hint`, `goodnight`, `mark` and `praise`. The other commands still work.
+- A tab counts as a space, at the end of a line as it does between words.
 - `endings` counts each ending once. A clue is true of what its ending takes, never gives its title,
   and is the same whether or not it has been found.
 - `back` isn't a remark. With anything but one mark's name, it lists the marks in ASCII order and

@@ -32,6 +32,9 @@ It reads and prints whole lines. Type one of these:
 | `clue 3` | get a nudge from Dot toward that ending |
 | `help`, `quit` | |
 
+Full stops, question marks, exclamation marks and spaces at the end of a line are ignored, so `1.`
+and `why tape?` work too. A line with nothing else is read as it stands, and `?` is `help`.
+
 Typing `1` three times gets you this far:
 
       | Weighs:      tape 7, sums 24, oak 33, wider 68, inches 69, fit 90
@@ -193,6 +196,7 @@ On sample games:
 - That a shown ending outlasts a kill, a power cut or a failing disk, and that a failed save leaves
   the notebook as it was, on a simulated machine (src/main.tests). NOTES.md has the one exception.
 - That damaged and forged notebooks are refused, and what the commands in "Trying another way" print.
+- That stops and spaces at the end of a line are ignored, for each command (src/command.tests).
 - The exit codes.
 
 It's checked at run time that a remark is on offer when it's said, and so that none is made twice.

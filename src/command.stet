@@ -17,8 +17,12 @@ pub type Command =
   | help
   | quit
 
+const stops_and_spaces = ascii_set_where(byte => byte is '.' | '?' | '!' or byte.is_space())
+
 pub fn parse(line: Str) -> Command? {
-  lowered = line.lower_ascii()
+  // A line of nothing else keeps its stops, so that "?" is help and "." isn't an empty line.
+  trimmed = line.trim_end_chars(stops_and_spaces)
+  lowered = (if trimmed.is_empty() { line } else { trimmed }).lower_ascii()
   words = lowered.words().list()
 
   // The last word names the subject, so that "look at the door" works as "look door" does.

@@ -336,6 +336,9 @@ fn add_help(edit page: Page) {
   page.prose("Help Lyle face the door. You can type:")
   for (words, meaning) in commands { page.item("  {words.pad_end(12)}", meaning) }
 
+  page.prose(
+    "Full stops, question marks and exclamation marks at the end of a command are ignored."
+  )
   page.prose("Each thing that you could say is labeled with what it does:")
   for (label, meaning) in labels { page.item("  {label.pad_end(12)}", meaning) }
 }
