@@ -1,7 +1,11 @@
 # Notes
 
 ## Open questions about the spec
-None.
+- **Should a save that fails at its last step still be taken back?** It is, so that the notebook is
+  as it was before that line. That leaves one gap in rule 9: in the instant before it's taken back, a
+  second game would have to open the notebook, leave that ending, and reach it again with the very
+  same contents. Keeping the unanswered line would close the gap. So would a lock on the notebook's
+  folder, which the game may not touch today.
 
 ## Rules that must always hold
 Lyle's rules, 1 to 7, are about one evening. `back` and `restart` put another evening in its place.

@@ -137,8 +137,8 @@ These hold of marks, endings and saving (src/game.stet, src/main.stet and src/no
   and changes nothing else. Which names are allowed is only tested.
 - No line loses a found ending. An ending is added when the evening comes to it, and only then.
 - With a notebook, a change isn't answered until a save has succeeded.
-- A save is made only over a file that has just been found missing, empty or as the game remembers
-  it, or to take back the game's own failed save. That it remembers the right contents, and that no
+- A save is made only over a file that has just been found missing, empty, as the game remembers it,
+  or holding what the game was trying to save. That it remembers the right contents, and that no
   other game gets in between, are only tested.
 
 **The proofs cover one run of the game.** That the right game is saved, and that the next run gets it
