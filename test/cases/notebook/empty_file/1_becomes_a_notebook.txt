@@ -30,44 +30,15 @@ You could say:
 
 (Type a number, or: beliefs, why NAME, look, hint, goodnight, help)
 
+> back
 
-You say something nice about it. Lyle turns pink and finds a pencil.
+You have no marks to go back to.
 
-  | Up by 10:    A house stays where you put it. (house 53)
+> clue
 
+Dot has clues for endings 1 to 13.
 
-What Lyle believes, dearest first:
-  99  dance     Dot was a vision the night we met.
-  90  fit       It will fit somehow.
-  87  float     She is going to float.
-  84  craft     She is the best work I ever did.
-  77  bass      My bass was bigger than Ray's.
-  74  wall      Dad's wall stays up.
-  72  dot       Dot is never wrong.
-  61  whole     A boat should be in one piece.
-  53  house     A house stays where you put it.
-  39  moose     There was a moose at the Dairy Queen. (from eyes, or dot)
-  38  height    I am five foot eleven. (from tape)
-  36  dry       Water belongs outdoors.
-  33  oak       Oak does not squash.
-  24  sums      Arithmetic works.
-  18  eyes      I can trust my own eyes.
-  12  neighbor  My neighbor talks sense.
-   7  tape      Tape measures tell the truth.
+> quit
 
-
-"It's what I've always liked about them."
-
-  Belief:     A house stays where you put it.
-  Cherished:  53
-  Reason:     experience
-
-
-You've paid your compliment. Another would make him suspicious.
-
-
-You've paid your compliment. Another would make him suspicious.
-
-
-You've paid your compliment. Another would make him suspicious.
+You remember something in the oven.
 

@@ -30,17 +30,21 @@ You could say:
 
 (Type a number, or: beliefs, why NAME, look, hint, goodnight, help)
 
+> mark a
 
 Marked: a. (To return, type: back a)
 
+> praise house
 
 You say something nice about it. Lyle turns pink and finds a pencil.
 
   | Up by 10:    A house stays where you put it. (house 53)
 
+> mark b
 
 Marked: b. (To return, type: back b)
 
+> back a
 
 Back at a. Lyle hasn't heard the rest.
 
@@ -59,6 +63,7 @@ You could say:
 
 (Type a number, or: beliefs, why NAME, look, hint, goodnight, help)
 
+> why house
 
 "It's what I've always liked about them."
 
@@ -66,11 +71,13 @@ You could say:
   Cherished:  43
   Reason:     experience
 
+> praise whole
 
 You say something nice about it. Lyle turns pink and finds a pencil.
 
   | Up by 10:    A boat should be in one piece. (whole 71)
 
+> back b
 
 Back at b. Lyle hasn't heard the rest.
 
@@ -89,6 +96,7 @@ You could say:
 
 (Type a number, or: beliefs, why NAME, look, hint, goodnight, help)
 
+> why whole
 
 "It's practically the whole idea."
 
@@ -96,6 +104,7 @@ You could say:
   Cherished:  61
   Reason:     every boat he has seen
 
+> why house
 
 "It's what I've always liked about them."
 
@@ -103,9 +112,11 @@ You could say:
   Cherished:  53
   Reason:     experience
 
+> praise whole
 
 You've paid your compliment. Another would make him suspicious.
 
+> restart
 
 IT WILL FIT SOMEHOW
 
@@ -138,11 +149,13 @@ You could say:
 
 (Type a number, or: beliefs, why NAME, look, hint, goodnight, help)
 
+> praise whole
 
 You say something nice about it. Lyle turns pink and finds a pencil.
 
   | Up by 10:    A boat should be in one piece. (whole 71)
 
+> goodnight
 
 You say that it's getting late. "Mind the third step," says Lyle.
 
@@ -159,9 +172,11 @@ THE END: Somehow (ending 1 of 13)
 
 The evening is over. (Type: restart, back NAME, endings, quit)
 
+> praise house
 
 The evening is over. (Type: restart, back NAME, endings, quit)
 
+> restart
 
 IT WILL FIT SOMEHOW
 
@@ -194,6 +209,7 @@ You could say:
 
 (Type a number, or: beliefs, why NAME, look, hint, goodnight, help)
 
+> goodnight
 
 You say that it's getting late. "Mind the third step," says Lyle.
 
@@ -210,6 +226,7 @@ THE END: Somehow (ending 1 of 13)
 
 The evening is over. (Type: restart, back NAME, endings, quit)
 
+> praise house
 
 The evening is over. (Type: restart, back NAME, endings, quit)
 

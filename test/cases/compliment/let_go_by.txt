@@ -30,6 +30,19 @@ You could say:
 
 (Type a number, or: beliefs, why NAME, look, hint, goodnight, help)
 
+> praise
+
+Lyle lets that one go by. You still have your compliment.
+
+> praise boat
+
+Lyle lets that one go by. You still have your compliment.
+
+> praise wider
+
+Lyle lets that one go by. You still have your compliment.
+
+> 1
 
 You say, "Let's put a tape on her, and then on the door."
 
@@ -53,6 +66,7 @@ You could say:
 
 (Type a number, or: beliefs, why NAME, look, hint, goodnight, help)
 
+> 1
 
 You say, "Which is more, Lyle, eighty-eight or thirty-two?"
 
@@ -77,34 +91,7 @@ You could say:
 
 (Type a number, or: beliefs, why NAME, look, hint, goodnight, help)
 
-
-You say, "Tell me again about the time you caught the carpet warehouse."
-
-"Thirty-five-inch yards! For nine years! They did the children's ward!" His
-color is up. "I walked in there with nothing but this tape." He takes it off
-his belt and gives it a wipe.
-
-  | Up by 45:    Tape measures tell the truth. (tape 52)
-
-You could say:
-  1. confront         She's wider than the door, she doesn't squash, and
-                      she'll fit. Pick two.
-  2. follow eyes      Come stand by the furnace, and look at them both at
-                      once.
-  3. follow neighbor  Take it from me. She's wider than that door.
-  4. strengthen sums  Whatever became of Miss Halvorsen?
-  5. strengthen eyes  They say you could spot a short pound of butter from
-                      across the store.
-  6. strengthen oak   Where did you find oak like this?
-  7. strengthen fit   If anyone can get her through there, Lyle, it's you.
-
-(Type a number, or: beliefs, why NAME, look, hint, goodnight, help)
-
-
-You say something nice about it. Lyle turns pink and finds a pencil.
-
-  | Up by 10:    Arithmetic works. (sums 34)
-
+> 1
 
 You say, "She's wider than the door, she doesn't squash, and she'll fit.
 Pick two."
@@ -114,23 +101,68 @@ fingers, and looks at the fingers.
 
 "No," he agrees. "That can't stand."
 
-  | Weighs:      oak 33, sums 34, tape 52, wider 68, inches 69, fit 90
-  | Drops:       Oak does not squash. (oak 33)
-  | Takes up:    A boat will squeeze through, like a cat. (cat 19)
+  | Weighs:      tape 7, sums 24, oak 33, wider 68, inches 69, fit 90
+  | Drops:       Tape measures tell the truth. (tape 7)
+  | With it:     I am five foot eleven. (height 38)
+  | With it:     The boat is 88 inches and the door is 32. (inches 69)
+  | With it:     The boat is wider than the door. (wider 68)
+  | Takes up:    Tape measures make things up. (fibs 14)
 
-"Then she must squash," says Lyle, with relief. He leans on the hull.
-Nothing whatever happens. "There," he says.
+"I never did trust these things," says the former Deputy Inspector of
+Weights and Measures, and drops his tape in the scrap bin. He is no longer
+any particular height.
 
 You could say:
   1. follow eyes      Come stand by the furnace, and look at them both at
                       once.
   2. follow neighbor  Take it from me. She's wider than that door.
-  3. follow cat       If a door can squeeze her, so can a dock. Or a duck.
+  3. follow fibs      If tapes make things up, what did you cut her planks
+                      to?
   4. strengthen sums  Whatever became of Miss Halvorsen?
   5. strengthen eyes  They say you could spot a short pound of butter from
                       across the store.
-  6. strengthen fit   If anyone can get her through there, Lyle, it's you.
-  7. end the evening  Like a cat. Fine. Let's get a winch.
+  6. strengthen oak   Where did you find oak like this?
+  7. strengthen fit   If anyone can get her through there, Lyle, it's you.
 
 (Type a number, or: beliefs, why NAME, look, hint, goodnight, help)
+
+> praise tape
+
+Lyle lets that one go by. You still have your compliment.
+
+> praise height
+
+Lyle lets that one go by. You still have your compliment.
+
+>   PRAISE the  Dance 
+
+You say something nice about it. Lyle turns pink and finds a pencil.
+
+  | Up by 10:    Dot was a vision the night we met. (dance 109)
+
+> beliefs
+
+What Lyle believes, dearest first:
+ 109  dance     Dot was a vision the night we met.
+  90  fit       It will fit somehow.
+  87  float     She is going to float.
+  84  craft     She is the best work I ever did.
+  77  bass      My bass was bigger than Ray's.
+  74  wall      Dad's wall stays up.
+  72  dot       Dot is never wrong.
+  61  whole     A boat should be in one piece.
+  43  house     A house stays where you put it.
+  39  moose     There was a moose at the Dairy Queen. (from eyes, or dot)
+  36  dry       Water belongs outdoors.
+  33  oak       Oak does not squash.
+  24  sums      Arithmetic works.
+  18  eyes      I can trust my own eyes.
+  14  fibs      Tape measures make things up.
+  12  neighbor  My neighbor talks sense.
+
+What he has dropped:
+  69  inches    The boat is 88 inches and the door is 32.
+  68  wider     The boat is wider than the door.
+  38  height    I am five foot eleven.
+   7  tape      Tape measures tell the truth.
 

@@ -18,6 +18,7 @@ You could say:
 
 (Type a number, or: beliefs, why NAME, look, hint, goodnight, help)
 
+> 1
 
 You say, "Which is more, Lyle, eighty-eight or thirty-two?"
 
@@ -42,9 +43,11 @@ You could say:
 
 (Type a number, or: beliefs, why NAME, look, hint, goodnight, help)
 
+> mark two
 
 Marked: two. (To return, type: back two)
 
+> endings
 
 Endings found: 1 of 13. (For a nudge, type: clue NUMBER)
   1. Somehow

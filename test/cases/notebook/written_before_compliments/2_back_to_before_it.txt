@@ -12,6 +12,7 @@ You could say:
 
 (Type a number, or: beliefs, why NAME, look, hint, goodnight, help)
 
+> why house
 
 "It's what I've always liked about them."
 
@@ -21,9 +22,11 @@ You could say:
   Clash:      he knows he can't keep all of stuck, float, wall, whole,
               house, dry
 
+> praise dance
 
 You've paid your compliment. Another would make him suspicious.
 
+> back beam
 
 Back at beam. Lyle hasn't heard the rest.
 
@@ -35,6 +38,7 @@ You could say:
 
 (Type a number, or: beliefs, why NAME, look, hint, goodnight, help)
 
+> 2
 
 You say, "She can't use the door, and she's going to float. So what gives?"
 
@@ -60,6 +64,7 @@ You could say:
 
 (Type a number, or: beliefs, why NAME, look, hint, goodnight, help)
 
+> 2
 
 You say, "Aren't those Dot's peaches on the bottom shelf? All sixty jars?"
 
@@ -87,9 +92,11 @@ You could say:
 
 (Type a number, or: beliefs, why NAME, look, hint, goodnight, help)
 
+> praise house
 
 Lyle lets that one go by. You still have your compliment.
 
+> praise stuck
 
 You say something nice about it. Lyle turns pink and finds a pencil.
 

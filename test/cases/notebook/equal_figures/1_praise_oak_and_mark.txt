@@ -30,11 +30,13 @@ You could say:
 
 (Type a number, or: beliefs, why NAME, look, hint, goodnight, help)
 
+> praise oak
 
 You say something nice about it. Lyle turns pink and finds a pencil.
 
   | Up by 10:    Oak does not squash. (oak 43)
 
+> beliefs
 
 What Lyle believes, dearest first:
   99  dance     Dot was a vision the night we met.
@@ -55,6 +57,7 @@ What Lyle believes, dearest first:
   12  neighbor  My neighbor talks sense.
    7  tape      Tape measures tell the truth.
 
+> 2
 
 You say, "Come stand by the furnace, and look at them both at once."
 
@@ -78,6 +81,7 @@ You could say:
 
 (Type a number, or: beliefs, why NAME, look, hint, goodnight, help)
 
+> 1
 
 You say, "She's wider than the door, she doesn't squash, and she'll fit.
 Pick two."
@@ -110,6 +114,7 @@ You could say:
 
 (Type a number, or: beliefs, why NAME, look, hint, goodnight, help)
 
+> 3
 
 You say, "Remind me which floor of the church you met Dot on."
 
@@ -131,6 +136,7 @@ You could say:
 
 (Type a number, or: beliefs, why NAME, look, hint, goodnight, help)
 
+> 3
 
 You say, "So was she a vision, or was it the lighting?"
 
@@ -156,6 +162,7 @@ You could say:
 
 (Type a number, or: beliefs, why NAME, look, hint, goodnight, help)
 
+> 3
 
 You say, "Two hundred Lutherans, and those eyes picked her out."
 
@@ -179,6 +186,7 @@ You could say:
 
 (Type a number, or: beliefs, why NAME, look, hint, goodnight, help)
 
+> 6
 
 You say, "They say you could spot a short pound of butter from across the
 store."
@@ -201,6 +209,7 @@ You could say:
 
 (Type a number, or: beliefs, why NAME, look, hint, goodnight, help)
 
+> 3
 
 You say, "Go out in the yard, and tell me what you see through the door."
 
@@ -231,6 +240,7 @@ You could say:
 
 (Type a number, or: beliefs, why NAME, look, hint, goodnight, help)
 
+> 3
 
 You say, "If a door can squeeze her, so can a dock. Or a duck."
 
@@ -251,6 +261,7 @@ You could say:
 
 (Type a number, or: beliefs, why NAME, look, hint, goodnight, help)
 
+> 3
 
 You say, "Your life's best work, and she's soft?"
 
@@ -275,6 +286,7 @@ You could say:
 
 (Type a number, or: beliefs, why NAME, look, hint, goodnight, help)
 
+> mark even
 
 Marked: even. (To return, type: back even)
 

@@ -19,6 +19,7 @@ You could say:
 
 (Type a number, or: beliefs, why NAME, look, hint, goodnight, help)
 
+> 1
 
 You say, "Come stand by the furnace, and look at them both at once."
 
@@ -54,6 +55,7 @@ You could say:
 
 (Type a number, or: beliefs, why NAME, look, hint, goodnight, help)
 
+> restart
 
 IT WILL FIT SOMEHOW
 
@@ -86,6 +88,7 @@ You could say:
 
 (Type a number, or: beliefs, why NAME, look, hint, goodnight, help)
 
+> 3
 
 You say, "Take it from me. She's wider than that door."
 
@@ -110,6 +113,7 @@ You could say:
 
 (Type a number, or: beliefs, why NAME, look, hint, goodnight, help)
 
+> 1
 
 You say, "She's wider than the door, she doesn't squash, and she'll fit.
 Pick two."
@@ -142,6 +146,7 @@ You could say:
 
 (Type a number, or: beliefs, why NAME, look, hint, goodnight, help)
 
+> look door
 
 Thirty-two inches, painted green. Low down on the frame, where you'd have to
 be kneeling, someone has penciled 32, and the date, nine years ago. Under it
@@ -167,6 +172,7 @@ You could say:
 
 (Type a number, or: beliefs, why NAME, look, hint, goodnight, help)
 
+> 4
 
 You say, "I saw the pencil marks. That's a long time to be alone with a
 number."
@@ -197,6 +203,7 @@ You could say:
 
 (Type a number, or: beliefs, why NAME, look, hint, goodnight, help)
 
+> look bench
 
 Every tool hangs inside its own painted outline. Tacked above them is a
 postcard of a ship in a bottle. The back says THINKING OF YOU - RAY. There
@@ -222,6 +229,7 @@ You could say:
 
 (Type a number, or: beliefs, why NAME, look, hint, goodnight, help)
 
+> 4
 
 You say, "Never mind Ray. I've had a sofa stuck on my stairs since 2019."
 
@@ -249,6 +257,7 @@ You could say:
 
 (Type a number, or: beliefs, why NAME, look, hint, goodnight, help)
 
+> look boat
 
 The Eventually has forty coats of varnish and not one visible screw. On the
 transom is a last small cleat, held on with masking tape. There are eleven
@@ -275,6 +284,7 @@ You could say:
 
 (Type a number, or: beliefs, why NAME, look, hint, goodnight, help)
 
+> 4
 
 You say, "Twelve tries at one cleat. What happens when she's finished,
 Lyle?"
@@ -306,6 +316,7 @@ You could say:
 
 (Type a number, or: beliefs, why NAME, look, hint, goodnight, help)
 
+> 6
 
 You say, "They say you could spot a short pound of butter from across the
 store."
@@ -329,6 +340,7 @@ You could say:
 
 (Type a number, or: beliefs, why NAME, look, hint, goodnight, help)
 
+> 6
 
 You say, "Where did you find oak like this?"
 
@@ -351,6 +363,7 @@ You could say:
 
 (Type a number, or: beliefs, why NAME, look, hint, goodnight, help)
 
+> 2
 
 You say, "Come stand by the furnace, and look at them both at once."
 
@@ -381,6 +394,7 @@ You could say:
 
 (Type a number, or: beliefs, why NAME, look, hint, goodnight, help)
 
+> 2
 
 You say, "She can't use the door, and she's going to float. So what gives?"
 
@@ -406,6 +420,7 @@ You could say:
 
 (Type a number, or: beliefs, why NAME, look, hint, goodnight, help)
 
+> goodnight
 
 You say that it's getting late. "Mind the third step," says Lyle.
 

@@ -30,6 +30,7 @@ You could say:
 
 (Type a number, or: beliefs, why NAME, look, hint, goodnight, help)
 
+> 3
 
 You say, "Take it from me. She's wider than that door."
 
@@ -54,6 +55,7 @@ You could say:
 
 (Type a number, or: beliefs, why NAME, look, hint, goodnight, help)
 
+> 3
 
 You say, "Come stand by the furnace, and look at them both at once."
 
@@ -76,11 +78,13 @@ You could say:
 
 (Type a number, or: beliefs, why NAME, look, hint, goodnight, help)
 
+> praise neighbor
 
 You say something nice about it. Lyle turns pink and finds a pencil.
 
   | Up by 10:    My neighbor talks sense. (neighbor 22)
 
+> 1
 
 You say, "She's wider than the door, she doesn't squash, and she'll fit.
 Pick two."

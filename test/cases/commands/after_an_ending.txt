@@ -30,9 +30,11 @@ You could say:
 
 (Type a number, or: beliefs, why NAME, look, hint, goodnight, help)
 
+> back door
 
 You have no marks to go back to.
 
+> goodnight
 
 You say that it's getting late. "Mind the third step," says Lyle.
 
@@ -49,24 +51,31 @@ THE END: Somehow (ending 1 of 13)
 
 The evening is over. (Type: restart, back NAME, endings, quit)
 
+> 1
 
 The evening is over. (Type: restart, back NAME, endings, quit)
 
+>
 
 The evening is over. (Type: restart, back NAME, endings, quit)
 
+> look door
 
 The evening is over. (Type: restart, back NAME, endings, quit)
 
+> hint
 
 The evening is over. (Type: restart, back NAME, endings, quit)
 
+> mark late
 
 The evening is over. (Type: restart, back NAME, endings, quit)
 
+> goodnight
 
 The evening is over. (Type: restart, back NAME, endings, quit)
 
+> restart
 
 IT WILL FIT SOMEHOW
 
@@ -99,6 +108,7 @@ You could say:
 
 (Type a number, or: beliefs, why NAME, look, hint, goodnight, help)
 
+> goodnight
 
 You say that it's getting late. "Mind the third step," says Lyle.
 
@@ -115,6 +125,7 @@ THE END: Somehow (ending 1 of 13)
 
 The evening is over. (Type: restart, back NAME, endings, quit)
 
+> endings
 
 Endings found: 1 of 13. (For a nudge, type: clue NUMBER)
   1. Somehow
@@ -131,9 +142,12 @@ Endings found: 1 of 13. (For a nudge, type: clue NUMBER)
  12. ?
  13. ?
 
+> clue 14
 
 Dot has clues for endings 1 to 13.
 
+> quit
 
 You remember something in the oven.
 
+> endings

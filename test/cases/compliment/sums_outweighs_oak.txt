@@ -30,6 +30,7 @@ You could say:
 
 (Type a number, or: beliefs, why NAME, look, hint, goodnight, help)
 
+> 1
 
 You say, "Let's put a tape on her, and then on the door."
 
@@ -53,46 +54,7 @@ You could say:
 
 (Type a number, or: beliefs, why NAME, look, hint, goodnight, help)
 
-
-"I suppose they do. It was a job, you know. You don't marry it."
-
-  Belief:     Tape measures tell the truth.
-  Cherished:  7
-  Reason:     not having thought about it
-  Holds up:   height, inches
-
-
-Thirty-two inches, painted green. Low down on the frame, where you'd have to
-be kneeling, someone has penciled 32, and the date, nine years ago. Under it
-is another 32, from the next day. They go on down to the floor.
-
-That gives you something to say.
-
-You could say:
-  1. follow inches    Which is more, Lyle, eighty-eight or thirty-two?
-  2. follow eyes      Come stand by the furnace, and look at them both at
-                      once.
-  3. follow neighbor  Take it from me. She's wider than that door.
-  4. ease fit         I saw the pencil marks. That's a long time to be alone
-                      with a number.
-  5. strengthen tape  Tell me again about the time you caught the carpet
-                      warehouse.
-  6. strengthen sums  Whatever became of Miss Halvorsen?
-  7. strengthen eyes  They say you could spot a short pound of butter from
-                      across the store.
-  8. strengthen oak   Where did you find oak like this?
-  9. strengthen fit   If anyone can get her through there, Lyle, it's you.
-
-(Type a number, or: beliefs, why NAME, look, hint, goodnight, help)
-
-
-You say something nice about it. Lyle turns pink and finds a pencil.
-
-  | Up by 10:    A house stays where you put it. (house 53)
-
-
-Marked: quiz. (To return, type: back quiz)
-
+> 1
 
 You say, "Which is more, Lyle, eighty-eight or thirty-two?"
 
@@ -107,73 +69,73 @@ You could say:
   2. follow eyes      Come stand by the furnace, and look at them both at
                       once.
   3. follow neighbor  Take it from me. She's wider than that door.
-  4. ease fit         I saw the pencil marks. That's a long time to be alone
-                      with a number.
-  5. strengthen tape  Tell me again about the time you caught the carpet
+  4. strengthen tape  Tell me again about the time you caught the carpet
                       warehouse.
-  6. strengthen sums  Whatever became of Miss Halvorsen?
-  7. strengthen eyes  They say you could spot a short pound of butter from
+  5. strengthen sums  Whatever became of Miss Halvorsen?
+  6. strengthen eyes  They say you could spot a short pound of butter from
                       across the store.
-  8. strengthen oak   Where did you find oak like this?
-  9. strengthen fit   If anyone can get her through there, Lyle, it's you.
+  7. strengthen oak   Where did you find oak like this?
+  8. strengthen fit   If anyone can get her through there, Lyle, it's you.
 
 (Type a number, or: beliefs, why NAME, look, hint, goodnight, help)
 
+> 4
 
-Back at quiz. Lyle hasn't heard the rest.
+You say, "Tell me again about the time you caught the carpet warehouse."
+
+"Thirty-five-inch yards! For nine years! They did the children's ward!" His
+color is up. "I walked in there with nothing but this tape." He takes it off
+his belt and gives it a wipe.
+
+  | Up by 45:    Tape measures tell the truth. (tape 52)
 
 You could say:
-  1. follow inches    Which is more, Lyle, eighty-eight or thirty-two?
+  1. confront         She's wider than the door, she doesn't squash, and
+                      she'll fit. Pick two.
   2. follow eyes      Come stand by the furnace, and look at them both at
                       once.
   3. follow neighbor  Take it from me. She's wider than that door.
-  4. ease fit         I saw the pencil marks. That's a long time to be alone
-                      with a number.
-  5. strengthen tape  Tell me again about the time you caught the carpet
-                      warehouse.
-  6. strengthen sums  Whatever became of Miss Halvorsen?
-  7. strengthen eyes  They say you could spot a short pound of butter from
+  4. strengthen sums  Whatever became of Miss Halvorsen?
+  5. strengthen eyes  They say you could spot a short pound of butter from
                       across the store.
-  8. strengthen oak   Where did you find oak like this?
-  9. strengthen fit   If anyone can get her through there, Lyle, it's you.
+  6. strengthen oak   Where did you find oak like this?
+  7. strengthen fit   If anyone can get her through there, Lyle, it's you.
 
 (Type a number, or: beliefs, why NAME, look, hint, goodnight, help)
 
+> praise sums
 
-Lyle waits politely for that to turn into something. (Try: help)
+You say something nice about it. Lyle turns pink and finds a pencil.
 
+  | Up by 10:    Arithmetic works. (sums 34)
 
-Lyle waits politely for that to turn into something. (Try: help)
+> 1
 
+You say, "She's wider than the door, she doesn't squash, and she'll fit.
+Pick two."
 
-You say that it's getting late. "Mind the third step," says Lyle.
+"Say it again slower." You say it again slower. He counts it off on three
+fingers, and looks at the fingers.
 
-* * *
+"No," he agrees. "That can't stand."
 
-On Saturday there's a chance of rain, so Lyle puts off the launch. The
-Saturday after, he notices something about a cleat.
+  | Weighs:      oak 33, sums 34, tape 52, wider 68, inches 69, fit 90
+  | Drops:       Oak does not squash. (oak 33)
+  | Takes up:    A boat will squeeze through, like a cat. (cat 19)
 
-You see the basement light from your kitchen, most nights. It's a nice
-light. Dot waves to you at the mailbox and doesn't mention it, and goes on
-not mentioning it for years.
+"Then she must squash," says Lyle, with relief. He leans on the hull.
+Nothing whatever happens. "There," he says.
 
-THE END: Somehow (ending 1 of 13)
+You could say:
+  1. follow eyes      Come stand by the furnace, and look at them both at
+                      once.
+  2. follow neighbor  Take it from me. She's wider than that door.
+  3. follow cat       If a door can squeeze her, so can a dock. Or a duck.
+  4. strengthen sums  Whatever became of Miss Halvorsen?
+  5. strengthen eyes  They say you could spot a short pound of butter from
+                      across the store.
+  6. strengthen fit   If anyone can get her through there, Lyle, it's you.
+  7. end the evening  Like a cat. Fine. Let's get a winch.
 
-The evening is over. (Type: restart, back NAME, endings, quit)
-
-
-Endings found: 1 of 13. (For a nudge, type: clue NUMBER)
-  1. Somehow
-  2. ?
-  3. ?
-  4. ?
-  5. ?
-  6. ?
-  7. ?
-  8. ?
-  9. ?
- 10. ?
- 11. ?
- 12. ?
- 13. ?
+(Type a number, or: beliefs, why NAME, look, hint, goodnight, help)
 

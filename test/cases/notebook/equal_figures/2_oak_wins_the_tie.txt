@@ -14,6 +14,7 @@ You could say:
 
 (Type a number, or: beliefs, why NAME, look, hint, goodnight, help)
 
+> 3
 
 You say, "Look at the mallet, Lyle. Now look at the boat."
 
@@ -42,6 +43,7 @@ You could say:
 
 (Type a number, or: beliefs, why NAME, look, hint, goodnight, help)
 
+> beliefs
 
 What Lyle believes, dearest first:
   99  dance     Dot was a vision the night we met.
@@ -69,6 +71,7 @@ What he has dropped:
   19  cat       A boat will squeeze through, like a cat.
   17  gloom     Nothing in a basement is how it looks.
 
+> back even
 
 Back at even. Lyle hasn't heard the rest.
 
@@ -83,6 +86,7 @@ You could say:
 
 (Type a number, or: beliefs, why NAME, look, hint, goodnight, help)
 
+> 3
 
 You say, "Look at the mallet, Lyle. Now look at the boat."
 
@@ -111,6 +115,7 @@ You could say:
 
 (Type a number, or: beliefs, why NAME, look, hint, goodnight, help)
 
+> praise fit
 
 You've paid your compliment. Another would make him suspicious.
 

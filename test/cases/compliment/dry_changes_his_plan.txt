@@ -30,6 +30,7 @@ You could say:
 
 (Type a number, or: beliefs, why NAME, look, hint, goodnight, help)
 
+> 3
 
 You say, "Take it from me. She's wider than that door."
 
@@ -54,6 +55,7 @@ You could say:
 
 (Type a number, or: beliefs, why NAME, look, hint, goodnight, help)
 
+> 1
 
 You say, "She's wider than the door, she doesn't squash, and she'll fit.
 Pick two."
@@ -86,6 +88,7 @@ You could say:
 
 (Type a number, or: beliefs, why NAME, look, hint, goodnight, help)
 
+> look door
 
 Thirty-two inches, painted green. Low down on the frame, where you'd have to
 be kneeling, someone has penciled 32, and the date, nine years ago. Under it
@@ -111,6 +114,7 @@ You could say:
 
 (Type a number, or: beliefs, why NAME, look, hint, goodnight, help)
 
+> 4
 
 You say, "I saw the pencil marks. That's a long time to be alone with a
 number."
@@ -141,6 +145,7 @@ You could say:
 
 (Type a number, or: beliefs, why NAME, look, hint, goodnight, help)
 
+> look bench
 
 Every tool hangs inside its own painted outline. Tacked above them is a
 postcard of a ship in a bottle. The back says THINKING OF YOU - RAY. There
@@ -166,6 +171,7 @@ You could say:
 
 (Type a number, or: beliefs, why NAME, look, hint, goodnight, help)
 
+> 4
 
 You say, "Never mind Ray. I've had a sofa stuck on my stairs since 2019."
 
@@ -193,6 +199,7 @@ You could say:
 
 (Type a number, or: beliefs, why NAME, look, hint, goodnight, help)
 
+> look boat
 
 The Eventually has forty coats of varnish and not one visible screw. On the
 transom is a last small cleat, held on with masking tape. There are eleven
@@ -219,6 +226,7 @@ You could say:
 
 (Type a number, or: beliefs, why NAME, look, hint, goodnight, help)
 
+> 4
 
 You say, "Twelve tries at one cleat. What happens when she's finished,
 Lyle?"
@@ -250,6 +258,7 @@ You could say:
 
 (Type a number, or: beliefs, why NAME, look, hint, goodnight, help)
 
+> 6
 
 You say, "They say you could spot a short pound of butter from across the
 store."
@@ -273,6 +282,7 @@ You could say:
 
 (Type a number, or: beliefs, why NAME, look, hint, goodnight, help)
 
+> 6
 
 You say, "Where did you find oak like this?"
 
@@ -295,6 +305,7 @@ You could say:
 
 (Type a number, or: beliefs, why NAME, look, hint, goodnight, help)
 
+> 2
 
 You say, "Come stand by the furnace, and look at them both at once."
 
@@ -325,11 +336,13 @@ You could say:
 
 (Type a number, or: beliefs, why NAME, look, hint, goodnight, help)
 
+> praise dry
 
 You say something nice about it. Lyle turns pink and finds a pencil.
 
   | Up by 10:    Water belongs outdoors. (dry 46)
 
+> 2
 
 You say, "She can't use the door, and she's going to float. So what gives?"
 
@@ -355,6 +368,7 @@ You could say:
 
 (Type a number, or: beliefs, why NAME, look, hint, goodnight, help)
 
+> 2
 
 You say, "There are wrens nesting over your porch light. Who's going to tell
 them?"
@@ -382,6 +396,7 @@ You could say:
 
 (Type a number, or: beliefs, why NAME, look, hint, goodnight, help)
 
+> 2
 
 You say, "Aren't those Dot's peaches on the bottom shelf? All sixty jars?"
 
@@ -409,6 +424,7 @@ You could say:
 
 (Type a number, or: beliefs, why NAME, look, hint, goodnight, help)
 
+> beliefs
 
 What Lyle believes, dearest first:
   99  dry       Water belongs outdoors.

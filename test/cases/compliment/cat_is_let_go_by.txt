@@ -30,6 +30,7 @@ You could say:
 
 (Type a number, or: beliefs, why NAME, look, hint, goodnight, help)
 
+> 6
 
 You say, "They say you could spot a short pound of butter from across the
 store."
@@ -52,6 +53,7 @@ You could say:
 
 (Type a number, or: beliefs, why NAME, look, hint, goodnight, help)
 
+> 2
 
 You say, "Come stand by the furnace, and look at them both at once."
 
@@ -73,6 +75,7 @@ You could say:
 
 (Type a number, or: beliefs, why NAME, look, hint, goodnight, help)
 
+> 1
 
 You say, "She's wider than the door, she doesn't squash, and she'll fit.
 Pick two."
@@ -101,14 +104,17 @@ You could say:
 
 (Type a number, or: beliefs, why NAME, look, hint, goodnight, help)
 
+> praise cat
 
 Lyle lets that one go by. You still have your compliment.
 
+> praise tape
 
 You say something nice about it. Lyle turns pink and finds a pencil.
 
   | Up by 10:    Tape measures tell the truth. (tape 17)
 
+> why tape
 
 "I suppose they do. It was a job, you know. You don't marry it."
 

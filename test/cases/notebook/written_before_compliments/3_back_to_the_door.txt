@@ -12,9 +12,11 @@ You could say:
 
 (Type a number, or: beliefs, why NAME, look, hint, goodnight, help)
 
+> praise whole
 
 You've paid your compliment. Another would make him suspicious.
 
+> why stuck
 
 "I keep checking, and she keeps not going. It's almost restful."
 
@@ -24,6 +26,7 @@ You've paid your compliment. Another would make him suspicious.
   Clash:      he knows he can't keep all of stuck, float, wall, whole,
               house, dry
 
+> back door
 
 Back at door. Lyle hasn't heard the rest.
 
@@ -35,6 +38,7 @@ You could say:
 
 (Type a number, or: beliefs, why NAME, look, hint, goodnight, help)
 
+> why stuck
 
 "I keep checking, and she keeps not going. It's almost restful."
 
@@ -42,6 +46,7 @@ You could say:
   Cherished:  98
   Reason:     it came to him when he dropped fit
 
+> praise whole
 
 You say something nice about it. Lyle turns pink and finds a pencil.
 
