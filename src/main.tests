@@ -61,6 +61,13 @@ test "it takes no arguments but --help and --notebook FILE" with scenarios {
   })
 }
 
+test "an unknown option is named, and the game doesn't begin" with scenarios {
+  with_game(() => {
+    outcome = run_command("--fit", input: "1\n")
+    expect outcome.exit_code == 2 and outcome.stdout == "" and outcome.stderr.contains("--fit")
+  })
+}
+
 fn with_notebook(input: Str) -> CommandResult { run_command("--notebook lyle.notes", input: input) }
 
 test "without a notebook, nothing is written" with scenarios {
