@@ -178,7 +178,7 @@ On other random games (src/record.tests and src/notebook.tests):
 - That a game that's written down and read back after every line is the same game, and gives the
   same answers.
 
-On a simulated machine (src/main.tests):
+On a simulated machine (src/notebook_file.tests):
 
 - That among three games' random lines, and edits to the file, a game saves or stops just when it
   should.
@@ -194,7 +194,7 @@ On sample games:
   in every order, after one route to the door.
 - That doing what a clue says gets its ending. The test's steps were written from the clues by hand.
 - That a shown ending outlasts a kill, a power cut or a failing disk, and that a failed save leaves
-  the notebook as it was, on a simulated machine (src/main.tests). NOTES.md has the one exception.
+  the notebook as it was, on a simulated machine (src/notebook_file.tests). NOTES.md has the one exception.
 - That damaged and forged notebooks are refused, and what the commands in "Trying another way" print.
 - That stops and spaces at the end of a line are ignored, for each command (src/command.tests).
 - The exit codes.
