@@ -1,6 +1,10 @@
 import ./beliefs { Belief }
 import ./evening { Evening }
-import ./playing { after, is_offered, losing_oak_twice, play, to_the_door }
+import ./playing { after, is_offered, play }
+import ./routes {
+  doubting_all_sense, like_a_cat, on_to_the_saw, to_the_cot, to_the_door, to_the_door_doubting_sums,
+  to_the_door_doubting_tape,
+}
 
 test "each ending has a clue of its own, which gives away no title" {
   clues = Ending.all.map(ending => clue(ending).lower_ascii())
@@ -23,16 +27,14 @@ fn talk_him_down_to(edit evening: Evening, way: Belief) {
 
 // Does what the clue says. Where it leaves something open, this tries it each way.
 fn follow_clue(ending: Ending) -> Evening {
-  doubting_tape: List<Str> = ["put a tape", "Which is more"] + to_the_door
-  doubting_sums: List<Str> = ["carpet"] + doubting_tape
   var evening = after(match ending {
     :somehow => []
-    :consistent => ["Take it from me", "furnace", "put a tape", "Which is more", "Pick two"]
-    :winch => ["butter", "furnace", "Pick two"]
-    :cot => losing_oak_twice + ["top of the stairs", "One of you"]
-    :by_eye => each(doubting_tape, doubting_sums)
+    :consistent => doubting_all_sense
+    :winch => like_a_cat
+    :cot => to_the_cot
+    :by_eye => each(to_the_door_doubting_tape, to_the_door_doubting_sums)
     :blocks | :boat_door => to_the_door
-    else => each(to_the_door, doubting_tape, doubting_sums)
+    else => each(to_the_door, to_the_door_doubting_tape, to_the_door_doubting_sums)
   })
 
   if ending is :thirty_two | :flood | :jacks | :by_eye | :best_room and each(false, true) {
@@ -47,7 +49,7 @@ fn follow_clue(ending: Ending) -> Evening {
     :somehow | :consistent | :winch | :cot | :thirty_two => {}
     :flood => play(edit evening, ["what gives"])
     :jacks => play(edit evening, ["what gives", "peaches"])
-    :saw => play(edit evening, ["what gives", "peaches", "wrens"])
+    :saw => play(edit evening, on_to_the_saw)
     :by_eye | :blocks => talk_him_down_to(edit evening, :wall)
     :boat_door => {
       play(edit evening, ["wall", "beam"])

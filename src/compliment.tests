@@ -1,7 +1,6 @@
 import ./basement { Thing }
 import ./playing { after, is_offered, play }
-
-const like_a_cat: List<Str> = ["butter", "furnace", "Pick two"]
+import ./routes { asking_a_dearer_dot, like_a_cat, like_a_cat_with_dot_to_ask }
 
 test "as the evening opens, he takes one for any of his 17 beliefs, and no other" {
   taken = Belief.all.filter(belief => would_take(Evening(), belief))
@@ -23,12 +22,8 @@ test "he lets one for the cat go by, since nothing could then bring him to the d
 }
 
 test "he takes that one once Dot can be asked, or he has faced the door" {
-  var evening = after(
-    ["put a tape", "Which is more", "Pick two", "cut her planks", "wrong-sized", "four thousand"]
-      + ["Halvorsen", "Measure twice", "centimeters", "butter", "furnace"]
-  )
-
+  var evening = after(like_a_cat_with_dot_to_ask)
   expect is_offered(evening, "top of the stairs") and would_take(evening, :cat)
-  play(edit evening, ["stairs", "Even once", "top of the stairs", "One of you"])
+  play(edit evening, asking_a_dearer_dot)
   expect evening.faces_door() and would_take(evening, :cat)
 }

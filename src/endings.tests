@@ -1,22 +1,27 @@
 import ./evening { Evening }
 import ./hints
-import ./playing { after, is_offered, losing_oak_twice, play, to_the_door }
+import ./playing { after, is_offered, play }
+import ./routes {
+  asking_a_dearer_dot, doubting_all_sense, like_a_cat_with_dot_to_ask, on_to_the_saw,
+  on_to_the_wall, redeeming_eyes, to_the_cot, to_the_door, to_the_door_doubting_sums,
+  to_the_door_doubting_tape, to_the_winch,
+}
 import ./script/ways_out
 
-const to_the_saw: List<Str> = to_the_door + ["what gives", "peaches", "wrens"]
-const to_the_wall: List<Str> = to_the_saw + ["which plank"]
+const to_the_saw: List<Str> = to_the_door + on_to_the_saw
+const to_the_wall: List<Str> = to_the_door + on_to_the_wall
 
 fn route(ending: Ending) -> List<Str> {
   match ending {
     :somehow => []
-    :consistent => ["Take it from me", "furnace", "put a tape", "Which is more", "Pick two"]
-    :winch => ["butter", "furnace", "Pick two", "get a winch"]
-    :cot => losing_oak_twice + ["top of the stairs", "One of you"]
+    :consistent => doubting_all_sense
+    :winch => to_the_winch
+    :cot => to_the_cot
     :thirty_two => to_the_door
     :flood => to_the_door + ["what gives", "the hose"]
     :jacks => to_the_door + ["what gives", "peaches", "How many jacks"]
     :saw => to_the_saw + ["other end of the saw"]
-    :by_eye => ["put a tape", "Which is more"] + to_the_wall + ["The wall, then"]
+    :by_eye => to_the_door_doubting_tape + on_to_the_wall + ["The wall, then"]
     :blocks => to_the_wall + ["The wall, then"]
     :boat_door => to_the_door + ["wall", "beam", "what gives", "peaches", "wrens", "The wall, then"]
     :tarp => to_the_wall + ["making you", "here she stays"]
@@ -48,8 +53,8 @@ fn ending_after(phrases: [Str]) -> Ending? {
 }
 
 test "doubting arithmetic spoils the hole in the wall, even if he trusts his tape" {
-  doubting_sums: List<Str> = ["carpet", "put a tape", "Which is more"] + to_the_wall
-  expect after(doubting_sums).mind.holds(:tape) and ending_after(doubting_sums) == :by_eye
+  phrases = to_the_door_doubting_sums + on_to_the_wall
+  expect after(phrases).mind.holds(:tape) and ending_after(phrases) == :by_eye
 }
 
 test "any one shred of good sense keeps him off the county board" {
@@ -66,8 +71,7 @@ test "any one shred of good sense keeps him off the county board" {
 }
 
 test "he isn't perfectly consistent while he thinks both that it will fit and that it won't" {
-  phrases = route(:consistent)
-    + ["which floor", "lighting", "Lutherans", "find oak", "in the yard", "top of the stairs"]
+  phrases = doubting_all_sense + redeeming_eyes + ["find oak", "in the yard", "top of the stairs"]
 
   expect after(phrases).mind.holds_all([:fit, :verdict])
   expect ending_after(phrases) == :somehow
@@ -117,12 +121,8 @@ test "a compliment doesn't change that" {
 }
 
 test "there's no agreeing to the winch once he has faced the door" {
-  var evening = after([
-    "put a tape", "Which is more", "Pick two", "cut her planks", "wrong-sized", "four thousand",
-    "Halvorsen", "Measure twice", "centimeters", "butter", "furnace",
-  ])
-
+  var evening = after(like_a_cat_with_dot_to_ask)
   expect is_offered(evening, "get a winch")
-  play(edit evening, ["stairs", "Even once", "top of the stairs", "One of you"])
+  play(edit evening, asking_a_dearer_dot)
   expect evening.mind.holds_all([:cat, :stuck]) and not is_offered(evening, "get a winch")
 }

@@ -1,5 +1,10 @@
 import ./beliefs { Belief }
-import ./playing { after, is_offered, losing_oak_twice, play, to_the_door }
+import ./playing { after, is_offered, play }
+import ./routes {
+  asking_a_dearer_dot, asking_dot, doubting_eyes, doubting_sums, doubting_tape, like_a_cat,
+  losing_oak_twice, losing_tape_twice, on_to_the_saw, redeeming_oak, redeeming_tape, to_the_door,
+  to_the_winch,
+}
 
 test "the first thing to go is his trust in tape measures" {
   evening = after(doubting_tape)
@@ -8,12 +13,12 @@ test "the first thing to go is his trust in tape measures" {
 }
 
 test "once the tape is dear to him, arithmetic goes instead" {
-  evening = after(["carpet", "put a tape", "Which is more", "Pick two"])
+  evening = after(doubting_sums)
   expect evening.mind.holds_all([:tape, :inches]) and not evening.mind.holds(:sums)
 }
 
 test "the moose survives his eyes, because Dot saw it too" {
-  evening = after(["furnace", "Pick two"])
+  evening = after(doubting_eyes)
   expect evening.mind.holds(:moose) and not evening.mind.holds(:eyes)
 }
 
@@ -26,11 +31,11 @@ test "a remark is offered once, and only when he believes what it relies on" {
 test "comfort takes looking around, and the last of it takes a failed argument too" {
   expect not is_offered(after([]), "pencil") and is_offered(after(["door"]), "pencil")
   expect not is_offered(after(["boat"]), "cleat")
-  expect is_offered(after(["boat", "furnace", "Pick two"]), "cleat")
+  expect is_offered(after(["boat"] + doubting_eyes), "cleat")
 }
 
 test "good evidence isn't enough without comfort" {
-  evening = after(["carpet", "Halvorsen", "find oak", "put a tape", "Which is more", "Pick two"])
+  evening = after(["carpet", "Halvorsen", "find oak"] + doubting_tape)
   expect evening.mind.holds(:fit) and not evening.mind.holds(:wider)
 }
 
@@ -38,9 +43,6 @@ test "with both, he gives up the fit" {
   evening = after(to_the_door)
   expect evening.mind.holds(:stuck) and not evening.mind.holds(:fit)
 }
-
-const doubting_tape: List<Str> = ["put a tape", "Which is more", "Pick two"]
-const redeeming_tape: List<Str> = ["cut her planks", "wrong-sized", "four thousand"]
 
 test "a theory falls to its own consequence, which makes way for a new reason" {
   var evening = after(doubting_tape)
@@ -52,14 +54,9 @@ test "a theory falls to its own consequence, which makes way for a new reason" {
 
 test "arithmetic, his eyes and oak also wait for their theory to go" {
   (doubting, consequence, clash, new_reason) = each(
-    (
-      ["carpet", "put a tape", "Which is more", "Pick two"][..],
-      "six pounds two",
-      "call Ray",
-      "three ounces",
-    ),
-    (["furnace", "Pick two"][..], "which floor", "lighting", "Lutherans"),
-    (["butter", "furnace", "Pick two"][..], "duck", "she's soft", "mallet"),
+    (doubting_sums, "six pounds two", "call Ray", "three ounces"),
+    (doubting_eyes, "which floor", "lighting", "Lutherans"),
+    (like_a_cat, "duck", "she's soft", "mallet"),
   )
 
   expect not is_offered(after(doubting), new_reason)
@@ -68,12 +65,12 @@ test "arithmetic, his eyes and oak also wait for their theory to go" {
 }
 
 test "a belief that he gives up twice doesn't bring its theory back" {
-  evening = after(doubting_tape + redeeming_tape + ["Halvorsen", "Measure twice", "centimeters"])
+  evening = after(losing_tape_twice)
   expect not evening.mind.holds(:tape) and not evening.mind.holds(:fibs)
 }
 
 test "restoring a belief can bring the contradiction straight back" {
-  evening = after(["butter", "furnace", "Pick two", "duck", "she's soft", "mallet"])
+  evening = after(like_a_cat + redeeming_oak)
   expect evening.mind.holds(:oak) and not evening.mind.holds(:eyes)
 }
 
@@ -106,9 +103,8 @@ test "Dot can be asked only after a second try has failed" {
 }
 
 test "he gives up even Dot before the fit, unless she's been made dearer" {
-  asking: List<Str> = ["top of the stairs", "One of you"]
-  expect not after(losing_oak_twice + asking).mind.holds(:dot)
-  expect after(losing_oak_twice + ["stairs", "Even once"] + asking).mind.holds_all([:dot, :stuck])
+  expect not after(losing_oak_twice + asking_dot).mind.holds(:dot)
+  expect after(losing_oak_twice + asking_a_dearer_dot).mind.holds_all([:dot, :stuck])
 }
 
 test "a compliment adds 10 to one belief, and leaves the menu as it was" {
@@ -128,7 +124,7 @@ test "he weighs a praised belief at its new worth" {
 }
 
 test "a compliment outlasts a drop and a new reason" {
-  evening = after(["praise house"] + to_the_door + ["what gives", "peaches", "wrens"])
+  evening = after(["praise house"] + to_the_door + on_to_the_saw)
   expect evening.mind.holds(:house) and evening.mind.worth(:house) == 101
 }
 
@@ -136,5 +132,5 @@ test "there's one compliment, for a belief that he holds, until the evening ends
   expect after(doubting_tape).can_praise(:fibs)
   expect not after(doubting_tape).can_praise(each(:tape, :stuck))
   expect not after(["praise house"]).can_praise(each(:house, :dance))
-  expect not after(["butter", "furnace", "Pick two", "get a winch"]).can_praise(:house)
+  expect not after(to_the_winch).can_praise(:house)
 }

@@ -1,4 +1,4 @@
-import ./playing { typed_to_the_door }
+import ./routes { typed_like_a_cat, typed_to_the_door }
 
 // Types each line, and returns the answer to the last with its wrapping undone.
 fn answer(lines: [Str]) -> Text {
@@ -74,11 +74,11 @@ test "restart begins a fresh evening, with the opening" {
   expect game.respond("restart") == Game().opening() and game == Game()
 }
 
-const to_the_winch: List<Str> = ["6", "2", "1", "goodnight"]
-
 test "each ending counts once, and outlasts a restart" {
   expect answer(["endings"]).starts_with("Endings found: 0 of 13.")
-  expect answer(to_the_winch + ["restart", "goodnight", "restart", "goodnight", "endings"])
+  expect answer(
+    typed_like_a_cat + ["goodnight", "restart", "goodnight", "restart", "goodnight", "endings"]
+  )
     == "Endings found: 2 of 13. (For a nudge, type: clue NUMBER) 1. Somehow 2. ? 3. The Winch "
       + "4. ? 5. ? 6. ? 7. ? 8. ? 9. ? 10. ? 11. ? 12. ? 13. ?"
 }
@@ -158,10 +158,11 @@ test "he takes a compliment for sums, and drops oak in its place" {
 
 test "a compliment that he doesn't take changes nothing" {
   // No name, no belief, one that he hasn't come to, one that he has dropped, and the cat.
-  lines: List<Str> = ["6", "2", "1"]
   line = "praise {each("", "boat", "house please", "stuck", "oak", "cat")}"
-  expect answer(lines + [line]) == "Lyle lets that one go by. You still have your compliment."
-  expect after(lines + [line]) == after(lines)
+  expect answer(typed_like_a_cat + [line])
+    == "Lyle lets that one go by. You still have your compliment."
+
+  expect after(typed_like_a_cat + [line]) == after(typed_like_a_cat)
 }
 
 test "once he has taken one, any other changes nothing, however the evening was come back to" {

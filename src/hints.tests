@@ -1,7 +1,8 @@
 import random
 import ./beliefs { Belief }
 import ./compliment
-import ./playing { after, losing_oak_twice, to_the_door }
+import ./playing { after }
+import ./routes { losing_oak_twice, to_the_door }
 import ./script
 
 // Takes her advice until she leaves it to the player.

@@ -1,7 +1,8 @@
 import random
 import ./basement { Thing }
 import ./beliefs { Belief }
-import ./playing { after, to_the_door, typed_to_the_door }
+import ./playing { after }
+import ./routes { to_the_door, typed_to_the_door }
 
 fn random_line(edit rng: random.Rng) -> Text {
   names: List<Str> = ["a", "b", "door"]

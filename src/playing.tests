@@ -31,23 +31,6 @@ pub fn play(edit evening: Evening, phrases: [Str]) {
   }
 }
 
-// A way to get him to face the door, at no greater cost than his opinion of you.
-pub const to_the_door: List<Str> = [
-  "Take it from me", "Pick two", "door", "pencil", "bench", "sofa", "boat", "cleat", "butter",
-  "find oak", "furnace",
-]
-
-// The same way, as the lines that a player would type.
-pub const typed_to_the_door: List<Str> = [
-  "3", "1", "look door", "4", "look bench", "4", "look boat", "4", "6", "6", "2",
-]
-
-// A way to lose for good a belief that every argument about the door needs.
-pub const losing_oak_twice: List<Str> = [
-  "butter", "furnace", "Pick two", "duck", "she's soft", "mallet", "which floor", "lighting",
-  "Lutherans", "in the yard",
-]
-
 pub fn after(phrases: [Str]) -> Evening {
   var evening = Evening()
   play(edit evening, phrases)

@@ -1,6 +1,7 @@
 import random
 import ./beliefs { Belief }
-import ./playing { after, losing_oak_twice, to_the_door }
+import ./playing { after }
+import ./routes { like_a_cat, to_the_cot, to_the_door, to_the_winch }
 
 fn check_replay(evening: Evening) {
   replayed = Record.of(evening).replay()
@@ -44,8 +45,8 @@ test "a compliment that he wouldn't have taken then is refused" {
     (["carpet"], :house, each(-1, 2, Int.max_value())),
     (["carpet"], :wider, 1),
     (["furnace"], :wider, 0),
-    (["butter", "furnace", "Pick two"], :cat, 3),
-    (["butter", "furnace", "Pick two", "get a winch"], :house, 4),
+    (like_a_cat, :cat, 3),
+    (to_the_winch, :house, 4),
   )
 
   forged = Record { ..Record.of(after(phrases)), compliment: Compliment { belief, after: remarks } }
@@ -54,7 +55,7 @@ test "a compliment that he wouldn't have taken then is refused" {
 
 test "a record that no play could have made is refused" {
   real = Record.of(after(to_the_door))
-  cot = Record.of(after(losing_oak_twice + ["top of the stairs", "One of you"]))
+  cot = Record.of(after(to_the_cot))
   expect real.replay() is not none and cot.replay() is not none
 
   forged = each(

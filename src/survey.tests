@@ -1,7 +1,8 @@
-import ./playing { after, to_the_door }
+import ./playing { after }
+import ./routes { to_the_door_doubting_tape }
 
 test "he doesn't explain being stuck by a measurement that he has dropped" {
-  mind = after(["put a tape", "Which is more"] + to_the_door).mind
+  mind = after(to_the_door_doubting_tape).mind
   expect mind.has_ever_held(:inches) and not mind.holds(:inches)
 
   var page = Page()
