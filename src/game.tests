@@ -1,20 +1,5 @@
 import ./routes { typed_like_a_cat, typed_to_the_door }
-
-// Types each line, and returns the answer to the last with its wrapping undone.
-fn answer(lines: [Str]) -> Text {
-  var game = Game(), text = ""
-  for line in lines {
-    text = game.respond(line).lines.join(" ").words().list().join(" ")
-  }
-
-  text
-}
-
-fn after(lines: [Str]) -> Game {
-  var game = Game()
-  for line in lines { _ = game.respond(line) }
-  game
-}
+import ./typing { answer, game_after }
 
 test "a drop shows what was weighed, what fell and what he took up" {
   told = answer(["1", "1", "1"])
@@ -61,7 +46,7 @@ test "after an ending, so does praise, whether or not the compliment has been pa
   lines: List<Str> = [each("say", "praise house"), "goodnight"]
   line = each("praise", "praise whole")
   expect answer(lines + [line]) == "The evening is over. (Type: restart, back NAME, endings, quit)"
-  expect after(lines + [line]) == after(lines)
+  expect game_after(lines + [line]) == game_after(lines)
 }
 
 test "after an ending, the other commands answer as they did before it" {
@@ -70,7 +55,7 @@ test "after an ending, the other commands answer as they did before it" {
 }
 
 test "restart begins a fresh evening, with the opening" {
-  var game = after(["1", "look door", "1", "1"])
+  var game = game_after(["1", "look door", "1", "1"])
   expect game.respond("restart") == Game().opening() and game == Game()
 }
 
@@ -118,28 +103,28 @@ test "back with anything but one mark's name lists the marks, and changes nothin
   lines: List<Str> = ["mark b", "mark a", "mark 9", "1", "mark 10", "mark b", "1"]
   line = each("back", "back c", "back door", "back a b", "back to a")
   expect answer(lines + [line]) == "You could go back to: 10, 9, a, b."
-  expect after(lines + [line]) == after(lines)
+  expect game_after(lines + [line]) == game_after(lines)
 }
 
 test "back puts the whole evening back, as often as it's asked, even after an ending or a restart" {
   before: List<Str> = ["1", "look door", "1", "mark a"]
   detour: List<Str> = ["1", "look bench", "4", each("say", "goodnight", "restart"), "back a"]
-  expect after(before + detour).evening == after(before).evening
-  expect after(before + detour + detour).evening == after(before).evening
+  expect game_after(before + detour).evening == game_after(before).evening
+  expect game_after(before + detour + detour).evening == game_after(before).evening
 }
 
 test "using a name again moves its mark" {
-  expect after(["mark a", "1", "mark a", "1", "back a"]).evening == after(["1"]).evening
+  expect game_after(["mark a", "1", "mark a", "1", "back a"]).evening == game_after(["1"]).evening
 }
 
 test "the mark door is set just after he faces it, and at no other time" {
   marked = "Marked: door. (To return, type: back door)"
   expect answer(typed_to_the_door).contains("never going to work.\" {marked} You could say:")
-  expect after(typed_to_the_door[..typed_to_the_door.size - 1]).marks.is_empty()
+  expect game_after(typed_to_the_door[..typed_to_the_door.size - 1]).marks.is_empty()
 
   later: List<Str> =
     typed_to_the_door + ["look wall", "2", "0", "back door", "2", "goodnight", "restart"]
-  expect after(later + ["back door"]).evening == after(typed_to_the_door).evening
+  expect game_after(later + ["back door"]).evening == game_after(typed_to_the_door).evening
   expect not answer(typed_to_the_door + [each("0", "2", "back door")]).contains("Marked")
 }
 
@@ -147,7 +132,7 @@ test "the mark door moves whenever he faces it again" {
   again: List<Str> = ["look wall"] + typed_to_the_door
   both: List<Str> = typed_to_the_door + ["restart"] + again
   expect answer(both).contains("Marked: door.")
-  expect after(both + ["back door"]).evening == after(again).evening
+  expect game_after(both + ["back door"]).evening == game_after(again).evening
 }
 
 test "he takes a compliment for sums, and drops oak in its place" {
@@ -162,25 +147,26 @@ test "a compliment that he doesn't take changes nothing" {
   expect answer(typed_like_a_cat + [line])
     == "Lyle lets that one go by. You still have your compliment."
 
-  expect after(typed_like_a_cat + [line]) == after(typed_like_a_cat)
+  expect game_after(typed_like_a_cat + [line]) == game_after(typed_like_a_cat)
 }
 
 test "once he has taken one, any other changes nothing, however the evening was come back to" {
   lines: List<Str> = ["praise house", "1", "mark a", each("say", "restart", "goodnight"), "back a"]
   line = each("praise", "praise boat", "praise house", "praise whole", "praise bass")
   expect answer(lines + [line]) == "You've paid your compliment. Another would make him suspicious."
-  expect after(lines + [line]) == after(lines)
+  expect game_after(lines + [line]) == game_after(lines)
 }
 
 test "restart, or going back to before it, gives the compliment back" {
   lines: List<Str> = ["mark a", "praise house", each("restart", "back a"), "praise whole"]
-  expect after(lines).evening == after(["praise whole"]).evening
+  expect game_after(lines).evening == game_after(["praise whole"]).evening
 }
 
 test "the mark door has a compliment from before the door, and not one from after" {
   earlier: List<Str> = ["praise house"] + typed_to_the_door
-  expect after(earlier + ["restart", "back door"]).evening == after(earlier).evening
-  expect after(typed_to_the_door + ["praise stuck", "back door"]) == after(typed_to_the_door)
+  expect game_after(earlier + ["restart", "back door"]).evening == game_after(earlier).evening
+  expect game_after(typed_to_the_door + ["praise stuck", "back door"])
+    == game_after(typed_to_the_door)
 }
 
 test "help explains the compliment" {

@@ -1,8 +1,5 @@
 import ./model { Drop, Model }
-
-fn because(belief: Belief, premises: [Belief] = [], grounds: Str = "a test") -> Reason {
-  Reason { belief, grounds, premises }
-}
+import ./support { because }
 
 // He has measured the boat and looked at it, and still thinks that it will fit.
 fn measured() -> Mind {

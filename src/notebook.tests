@@ -3,6 +3,7 @@ import ./basement { Thing }
 import ./beliefs { Belief }
 import ./playing { after }
 import ./routes { to_the_door, typed_to_the_door }
+import ./typing { game_after }
 
 fn random_line(edit rng: random.Rng) -> Text {
   names: List<Str> = ["a", "b", "door"]
@@ -36,8 +37,7 @@ const sample = heading
   + "\n"
 
 test "the form of the file" {
-  var game = Game()
-  for line in ["5", "look door", "mark a", "restart", "goodnight"] { _ = game.respond(line) }
+  game = game_after(["5", "look door", "mark a", "restart", "goodnight"])
   expect encode(game) == sample and decode(sample) == game
 }
 

@@ -8,6 +8,7 @@ import server/scenarios {
   run_command, set_disk_fault, start_command, write_file,
 }
 import ./main { with_game }
+import ./typing { answer, game_after }
 
 fn with_notebook(input: Str) -> CommandResult { run_command("--notebook lyle.notes", input: input) }
 
@@ -243,11 +244,8 @@ test "of the games that save at the same moment, just one is answered, and its l
     outcomes = simulate(only: [:slow], () => tasks.map(games, ((game, line)) => finish(game, line)))
     expect outcomes.count(outcome => outcome == has_changed) == 2
 
-    var winner = Game()
-    _ = winner.respond(
-      lines[outcomes.find_where(outcome => outcome.exit_code == 0) else panic("none won")]
-    )
-    expect read_file("lyle.notes") == notebook.encode(winner)
+    winner = outcomes.find_where(outcome => outcome.exit_code == 0) else panic("none won")
+    expect read_file("lyle.notes") == notebook.encode(game_after([lines[winner]]))
   })
 }
 

@@ -1,5 +1,5 @@
-fn because(belief: Belief, premises: [Belief] = []) -> Reason {
-  Reason { belief, grounds: "a test", premises }
+pub fn because(belief: Belief, premises: [Belief] = [], grounds: Str = "a test") -> Reason {
+  Reason { belief, grounds, premises }
 }
 
 fn left_after(reasons: [Reason], dropped: Belief) -> List<Belief> {

@@ -9,9 +9,7 @@ import ./model_evening { ModelEvening, Turn }
 import ./page { Page }
 import ./remark { Remark }
 import ./script
-
-// Undoes the wrapping and the padding.
-fn squeezed(lines: [Text]) -> Text { lines.join(" ").words().list().join(" ") }
+import ./typing { squeezed }
 
 // Returns each block of notes in the margin. Its notes are sorted, since no rule orders them.
 fn margins(page: Page) -> List<List<Text>> {
