@@ -2,8 +2,8 @@ import ./evening { Evening }
 import ./hints
 import ./playing { after, is_offered, play }
 import ./routes {
-  asking_a_dearer_dot, doubting_all_sense, like_a_cat_with_dot_to_ask, on_to_the_saw,
-  on_to_the_wall, redeeming_eyes, to_the_cot, to_the_door, to_the_door_doubting_sums,
+  asking_a_dearer_dot, doubting_all_sense, each_compliment_at_the_door, like_a_cat_with_dot_to_ask,
+  on_to_the_saw, on_to_the_wall, redeeming_eyes, to_the_cot, to_the_door, to_the_door_doubting_sums,
   to_the_door_doubting_tape, to_the_winch,
 }
 import ./script/ways_out
@@ -111,13 +111,8 @@ fn check_plans(evening: Evening, has_been_asked: Bool) {
   }
 }
 
-test "once he's asked what gives, he always has one plan, and agreeing gets that plan" {
-  check_plans(after(to_the_door + ["wall", "stairs"]), false)
-}
-
-test "a compliment doesn't change that" {
-  praise = "praise {each("dry", "house", "whole", "wall", "float", "stuck")}"
-  check_plans(after(to_the_door + [praise, "wall", "stairs"]), false)
+test "once he's asked what gives, he has one plan and agreeing gets it, with or without a compliment" {
+  check_plans(after(to_the_door + each_compliment_at_the_door() + ["wall", "stairs"]), false)
 }
 
 test "there's no agreeing to the winch once he has faced the door" {

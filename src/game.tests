@@ -35,16 +35,24 @@ test "a hint gives the number to type" {
   expect answer(["4"]).starts_with("You say, \"Tell me again")
 }
 
-test "after an ending, one line answers whatever would carry the evening on" {
-  line =
-    each("1", "0", "say", "say 2", "", "look", "look door", "hint", "goodnight", "mark a", "mark")
-  expect answer(["goodnight", line])
-    == "The evening is over. (Type: restart, back NAME, endings, quit)"
-}
-
-test "after an ending, so does praise, whether or not the compliment has been paid" {
+test "after an ending, one line answers whatever would carry the evening on, and nothing changes" {
   lines: List<Str> = [each("say", "praise house"), "goodnight"]
-  line = each("praise", "praise whole")
+  line = each(
+    "1",
+    "0",
+    "say",
+    "say 2",
+    "",
+    "look",
+    "look door",
+    "hint",
+    "goodnight",
+    "mark a",
+    "mark",
+    "praise",
+    "praise whole",
+  )
+
   expect answer(lines + [line]) == "The evening is over. (Type: restart, back NAME, endings, quit)"
   expect game_after(lines + [line]) == game_after(lines)
 }

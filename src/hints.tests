@@ -2,7 +2,7 @@ import random
 import ./beliefs { Belief }
 import ./compliment
 import ./playing { after }
-import ./routes { losing_oak_twice, to_the_door }
+import ./routes { each_compliment_at_the_door, losing_oak_twice, to_the_door }
 import ./script
 
 // Takes her advice until she leaves it to the player.
@@ -32,8 +32,8 @@ test "she doesn't advise a quarrel that she would lose" {
   expect has_a_plan(evening)
 }
 
-// Nothing is left to talk about but the ways out.
-const to_a_plan: List<Str> = to_the_door + ["ladder", "what gives"]
+// This goes on from the door, and leaves nothing to talk about but the ways out.
+const on_to_a_plan: List<Str> = ["ladder", "what gives"]
 
 fn advice(evening: Evening) -> Text { next(evening).words(evening.offers()) }
 
@@ -43,7 +43,7 @@ test "she doesn't suggest a reason that's used up, or one that won't move him" {
     ["beam", "cushion", "peaches", "wrens", "making you"][..],
   )
 
-  evening = after(to_a_plan + ["wall", "stairs"] + phrases)
+  evening = after(to_the_door + on_to_a_plan + ["wall", "stairs"] + phrases)
   expect not advice(evening).contains("give him a reason")
 }
 
@@ -68,14 +68,9 @@ fn check_last_words(evening: Evening) -> Set<Text> {
   plans
 }
 
-test "she says that he can be talked out of a plan just when he can" {
-  expect check_last_words(after(to_a_plan + ["wall", "stairs"])).size == 5
-}
-
-test "she's as right about that after a compliment" {
-  praise = "praise {each("dry", "house", "whole", "wall", "float", "stuck")}"
-  evening = after(to_the_door + [praise, "ladder", "what gives", "wall", "stairs"])
-  expect check_last_words(evening).size == 5
+test "Dot says that he can be talked out of a plan just when he can, with or without a compliment" {
+  phrases = to_the_door + each_compliment_at_the_door() + on_to_a_plan + ["wall", "stairs"]
+  expect check_last_words(after(phrases)).size == 5
 }
 
 // A player who says things at random, short of ending the evening. One who never looks around finds
@@ -90,32 +85,27 @@ fn blunder(edit evening: Evening, edit rng: random.Rng, looks: Bool) {
 
 type Turns = Int where 0 <= it <= 60
 
-test "however badly it has gone, he can still be brought to a plan" (
-  seed: u32,
-  turns: Turns,
-  looks: Bool,
-) {
-  var evening = Evening(), rng = random.new(seed)
+// Blunders on for some turns, and then takes her advice.
+fn check_recovery(take evening: Evening, edit rng: random.Rng, turns: Int, looks: Bool) {
   for _ in 0..turns { blunder(edit evening, edit rng, looks) }
   follow(edit evening)
   expect has_a_plan(evening)
 }
 
-test "so he can after any compliment that he takes" (
+test "however badly it has gone, Dot's hints lead to a plan, with or without a compliment" (
   seed: u32,
-  before: Turns,
+  turns: Turns,
   later: Turns,
   looks: Bool,
 ) {
-  var evening = Evening(), rng = random.new(seed)
-  for _ in 0..before / 2 { blunder(edit evening, edit rng, looks) }
+  var halfway = Evening(), rng = random.new(seed)
+  for _ in 0..turns / 2 { blunder(edit halfway, edit rng, looks) }
+  check_recovery(halfway, edit rng, turns - turns / 2, looks)
   for belief in Belief.all {
-    if not compliment.would_take(evening, belief) { continue }
-    var praised = copy evening
+    if not compliment.would_take(halfway, belief) { continue }
+    var praised = copy halfway
     praised.praise(belief)
-    for _ in 0..later / 2 { blunder(edit praised, edit rng, looks) }
-    follow(edit praised)
-    expect has_a_plan(praised)
+    check_recovery(praised, edit rng, later / 2, looks)
   }
 }
 

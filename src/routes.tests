@@ -48,6 +48,19 @@ pub const to_the_door_doubting_sums: List<Str> = ["carpet"] + to_the_door_doubti
 pub const on_to_the_saw: List<Str> = ["what gives", "peaches", "wrens"]
 pub const on_to_the_wall: List<Str> = on_to_the_saw + ["which plank"]
 
+// Goes on from the door with no compliment, and with each one that could bear on his plan.
+pub fn each_compliment_at_the_door() -> List<Str> {
+  each(
+    [],
+    ["praise dry"],
+    ["praise house"],
+    ["praise whole"],
+    ["praise wall"],
+    ["praise float"],
+    ["praise stuck"],
+  )
+}
+
 // These end the evening.
 pub const to_the_winch: List<Str> = like_a_cat + ["get a winch"]
 pub const to_the_cot: List<Str> = losing_oak_twice + asking_dot

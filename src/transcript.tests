@@ -265,20 +265,15 @@ fn play_at_random(seed: u32, blind_turns: Int, edit reached: Reached, plain_turn
 
 // A player who doesn't look around finds no comfort to give, and so does the most damage.
 type BlindTurns = Int where 0 <= it <= 50
-
-test "every page tells what the model says happened" (seed: u32, blind_turns: BlindTurns) {
-  var reached = Reached {}
-  play_at_random(seed, blind_turns, edit reached)
-}
-
 type PlainTurns = Int where 0 <= it <= 30
 
-test "so does every page of an evening with a compliment" (
+test "every page tells what the model says happened, with or without a compliment" (
   seed: u32,
   blind_turns: BlindTurns,
   plain_turns: PlainTurns,
 ) {
   var reached = Reached {}
+  play_at_random(seed, blind_turns, edit reached)
   play_at_random(seed, blind_turns, edit reached, plain_turns)
 }
 
