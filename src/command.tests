@@ -21,7 +21,7 @@ test "any line is read as it is without the stops and spaces at its end" (traile
   for line in lines { expect parse("{line}{spelled(trailers)}") == parse(line) }
 }
 
-test "a line with nothing else is the menu if it's blank, and help if it's one question mark" (
+test "a line of only stops and spaces is the menu if it's blank, and help if it's one ?" (
   trailers: List<Trailer>,
 ) {
   expected: Command? = match trailers.filter(trailer => trailer is not :space | :tab) {
@@ -33,7 +33,7 @@ test "a line with nothing else is the menu if it's blank, and help if it's one q
   expect parse(spelled(trailers)) == expected
 }
 
-test "punctuation counts anywhere else, and so does any other kind" {
+test "a stop counts anywhere but at the end of a line, and other punctuation counts everywhere" {
   expect parse(each(".1", "1.5", "1. 2", "why? tape", "hint. please", "1,", "help;")) is none
   expect parse("why tape,") == :why("tape,") and parse("mark a.b!") == :mark("a.b")
 }

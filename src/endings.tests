@@ -111,7 +111,7 @@ fn check_plans(evening: Evening, has_been_asked: Bool) {
   }
 }
 
-test "once he's asked what gives, he has one plan and agreeing gets it, with or without a compliment" {
+test "once he's asked what gives, he has one plan, and agreeing gets it, compliment or not" {
   check_plans(after(to_the_door + each_compliment_at_the_door() + ["wall", "stairs"]), false)
 }
 

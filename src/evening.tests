@@ -12,7 +12,7 @@ test "the first thing to go is his trust in tape measures" {
   for belief in [Belief.tape, :inches, :wider, :height] { expect not evening.mind.holds(belief) }
 }
 
-test "once the tape is dear to him, arithmetic goes instead" {
+test "once the tape is dear to him, arithmetic goes in its place" {
   evening = after(doubting_sums)
   expect evening.mind.holds_all([:tape, :inches]) and not evening.mind.holds(:sums)
 }
@@ -39,7 +39,7 @@ test "good evidence isn't enough without comfort" {
   expect evening.mind.holds(:fit) and not evening.mind.holds(:wider)
 }
 
-test "with both, he gives up the fit" {
+test "with good evidence and comfort, he gives up the fit" {
   evening = after(to_the_door)
   expect evening.mind.holds(:stuck) and not evening.mind.holds(:fit)
 }
@@ -52,7 +52,7 @@ test "a theory falls to its own consequence, which makes way for a new reason" {
   for belief in [Belief.fibs, :crooked, :inches, :height] { expect not evening.mind.holds(belief) }
 }
 
-test "arithmetic, his eyes and oak also wait for their theory to go" {
+test "a new reason for arithmetic, his eyes or oak waits for its theory to go" {
   (doubting, consequence, clash, new_reason) = each(
     (doubting_sums, "six pounds two", "call Ray", "three ounces"),
     (doubting_eyes, "which floor", "lighting", "Lutherans"),

@@ -57,7 +57,7 @@ test "after an ending, one line answers whatever would carry the evening on, and
   expect game_after(lines + [line]) == game_after(lines)
 }
 
-test "after an ending, the other commands answer as they did before it" {
+test "after an ending, a command that doesn't carry the evening on answers as it did before" {
   line = each("beliefs", "why tape", "why", "back", "restart", "help", "quit", "push boat")
   expect answer(["1", "goodnight", line]) == answer(["1", line])
 }
@@ -99,7 +99,7 @@ test "a mark's name is 1 to 20 ASCII letters or digits, read in lower case" {
   expect answer(["mark {name}", "back {typed}"]).starts_with("Back at {name}. Lyle hasn't heard")
 }
 
-test "any other name is refused, and so is door" {
+test "a mark can't be named door, or by anything but 1 to 20 ASCII letters or digits" {
   name = each("", "door", "DOOR", "two words", "a-b", "a_b", "café", "abcdefghij0123456789x")
   expect answer(["mark {name}"])
     == "A mark needs one name of 1 to 20 letters or digits, other than door."
@@ -121,7 +121,7 @@ test "back puts the whole evening back, as often as it's asked, even after an en
   expect game_after(before + detour + detour).evening == game_after(before).evening
 }
 
-test "using a name again moves its mark" {
+test "using a mark's name again moves the mark" {
   expect game_after(["mark a", "1", "mark a", "1", "back a"]).evening == game_after(["1"]).evening
 }
 
@@ -158,14 +158,14 @@ test "a compliment that he doesn't take changes nothing" {
   expect game_after(typed_like_a_cat + [line]) == game_after(typed_like_a_cat)
 }
 
-test "once he has taken one, any other changes nothing, however the evening was come back to" {
+test "a second compliment changes nothing, however the evening was come back to" {
   lines: List<Str> = ["praise house", "1", "mark a", each("say", "restart", "goodnight"), "back a"]
   line = each("praise", "praise boat", "praise house", "praise whole", "praise bass")
   expect answer(lines + [line]) == "You've paid your compliment. Another would make him suspicious."
   expect game_after(lines + [line]) == game_after(lines)
 }
 
-test "restart, or going back to before it, gives the compliment back" {
+test "restart, or going back to before the compliment, gives it back" {
   lines: List<Str> = ["mark a", "praise house", each("restart", "back a"), "praise whole"]
   expect game_after(lines).evening == game_after(["praise whole"]).evening
 }

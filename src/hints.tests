@@ -20,13 +20,13 @@ fn has_a_plan(evening: Evening) -> Bool {
   evening.mind.holds_all([:stuck, :dot]) and evening.offers().any(remark => remark.move is :agree)
 }
 
-test "her advice leads to a plan, with his good sense intact" {
+test "Dot's advice leads to a plan, with his good sense intact" {
   var evening = Evening()
   follow(edit evening)
   expect has_a_plan(evening) and evening.mind.holds_all([:tape, :sums, :eyes, :oak, :neighbor])
 }
 
-test "she doesn't advise a quarrel that she would lose" {
+test "Dot doesn't advise a quarrel that she would lose" {
   var evening = after(losing_oak_twice + ["If anyone can", "top of the stairs"])
   follow(edit evening)
   expect has_a_plan(evening)
@@ -37,7 +37,7 @@ const on_to_a_plan: List<Str> = ["ladder", "what gives"]
 
 fn advice(evening: Evening) -> Text { next(evening).words(evening.offers()) }
 
-test "she doesn't suggest a reason that's used up, or one that won't move him" {
+test "Dot doesn't suggest a reason that's used up, or one that won't move him" {
   phrases = each(
     ["peaches", "wrens", "which plank", "making you", "a hat", "beam", "cushion"][..],
     ["beam", "cushion", "peaches", "wrens", "making you"][..],

@@ -3,7 +3,7 @@ import server/scenarios { becomes_true, main_host, run_command, start_command }
 
 pub fn with_game(scene: fn()) { scenarios.run(main, autostart: false, scene) }
 
-test "it answers each line as it arrives, and stops at quit" with scenarios {
+test "the game answers each line as it arrives, and stops at quit" with scenarios {
   with_game(() => {
     process = start_command("")
     expect becomes_true(1s, () => process.stdout().contains("Come to see her off?"))
@@ -17,7 +17,7 @@ test "it answers each line as it arrives, and stops at quit" with scenarios {
   })
 }
 
-test "it puts up with bad bytes, and with input that just ends" with scenarios {
+test "the game puts up with bad bytes, and with input that just ends" with scenarios {
   with_game(() => {
     outcome = run_command("", input: concat([[u8(255), 0, 10], "why moose"]))
     expect outcome.exit_code == 0 and outcome.stderr == ""
@@ -26,7 +26,7 @@ test "it puts up with bad bytes, and with input that just ends" with scenarios {
   })
 }
 
-test "it goes on reading after an ending" with scenarios {
+test "the game goes on reading after an ending" with scenarios {
   with_game(() => {
     outcome = run_command("", input: "goodnight\n1\n")
     over = "The evening is over. (Type: restart, back NAME, endings, quit)\n\n"
@@ -45,7 +45,7 @@ test "quit, or the end of the input, gives no ending" with scenarios {
   })
 }
 
-test "it takes no arguments but --help and --notebook FILE" with scenarios {
+test "the game takes no arguments but --help and --notebook FILE" with scenarios {
   with_game(() => {
     expect run_command("--help").stdout.contains("usage")
     expect run_command("boat").exit_code == 2

@@ -36,7 +36,7 @@ const sample = heading
   + `"found":["somehow"]}`
   + "\n"
 
-test "the form of the file" {
+test "a notebook is written and read in its fixed form" {
   game = game_after(["5", "look door", "mark a", "restart", "goodnight"])
   expect encode(game) == sample and decode(sample) == game
 }
@@ -46,7 +46,7 @@ const praised_sample = heading
   + `"compliment":{"belief":"sums","after":1}},"marks":{},"found":[]}`
   + "\n"
 
-test "the form of a compliment, which an older notebook has unspent" {
+test "a compliment is written and read in its fixed form, and an older notebook has it unspent" {
   game = decode(praised_sample)
   expect game.evening == after(["Halvorsen", "praise sums"]) and encode(game) == praised_sample
   expect decode(sample).marks.all((_, marked) => marked.can_praise(:house))
@@ -65,7 +65,7 @@ test "a notebook that's cut short is refused" {
   expect decode(sample.bytes[..each(0..sample.size - 1)]) fails :not_a_notebook
 }
 
-test "so is one with a part missing, unknown or repeated" {
+test "a notebook with a part missing, unknown or repeated is refused" {
   (part, replacement) = each(
     (heading, ""),
     (`,"found":["somehow"]`, ""),
@@ -105,7 +105,7 @@ test "an evening or a mark that no play could have reached is refused" {
   expect decode(text) fails :unreachable
 }
 
-test "a wrong byte is refused, unless all it does is rename a mark" (at: u16, byte: u8) {
+test "a notebook's wrong byte is refused, unless it only renames a mark" (at: u16, byte: u8) {
   var damaged = copy sample.bytes
   damaged[at % damaged.size] = byte
   game = decode(damaged) catch _ { return }

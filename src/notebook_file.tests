@@ -283,7 +283,7 @@ test "a game that takes back a failed save never takes another game's with it" w
   })
 }
 
-test "a letter that can't be written is said to have changed too" with scenarios {
+test "a read-only letter in the notebook's place is reported as a change" with scenarios {
   with_game(() => {
     game = open_game()
     write_file("lyle.notes", "Dear Ray,\n")

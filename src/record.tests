@@ -40,7 +40,7 @@ test "a compliment is paid again at the point where it was paid" {
   check_replay(after(["praise tape", "carpet"]))
 }
 
-test "a compliment that he wouldn't have taken then is refused" {
+test "a record of a compliment that he wouldn't have taken then is refused" {
   (phrases, belief, remarks): (List<Str>, Belief, Int) = each(
     (["carpet"], :house, each(-1, 2, Int.max_value())),
     (["carpet"], :wider, 1),

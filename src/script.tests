@@ -35,7 +35,7 @@ test "the one new reason for a belief waits until its theory is gone, for good" 
   }
 }
 
-test "that new reason rests on the belief that the theory fell foul of" {
+test "the new reason for a replaced belief rests on the belief that its theory fell foul of" {
   for (belief, theory) in replacements {
     reasons = remarks.filter_map(remark => reason_given(remark))
     restoring = reasons.first_where(each => each.belief == belief) else panic("no new reason")

@@ -277,7 +277,7 @@ test "every page tells what the model says happened, with or without a complimen
   play_at_random(seed, blind_turns, edit reached, plain_turns)
 }
 
-test "such evenings get to every remark and every ending" {
+test "the random evenings that are compared with the model get to every remark and every ending" {
   var reached = Reached {}
   for seed in 0..100 { play_at_random(u32(seed), seed / 2, edit reached) }
   expect script.remarks.map(remark => remark.line).filter(line => not reached.lines.has(line)) == []
