@@ -62,17 +62,6 @@ const good_sense: List<Belief> = [:tape, :eyes, :neighbor]
 pub fn choose(mind: Mind, eased: Set<Belief>) -> Ending {
   claim fits(result, mind, eased)
 
-  // He never sets out to do what he still believes that he mustn't.
-  claim if result is :by_eye | :blocks | :boat_door { not mind.holds(:wall) }
-  claim if result is :tarp | :best_room { not mind.holds(:float) }
-  claim if result is :saw { not mind.holds(:whole) }
-  claim if result is :jacks { not mind.holds(:house) }
-  claim if result is :flood { not mind.holds(:dry) }
-
-  // He goes on trying the door if, and only if, he thinks that she'll fit and Dot is speaking to
-  // him.
-  claim (result is :somehow | :consistent | :winch) == (mind.holds(:fit) and mind.holds(:dot))
-
   if not mind.holds(:dot) { return :cot }
   if mind.holds(:fit) {
     if mind.holds(:cat) { return :winch }

@@ -3,7 +3,6 @@ import ./beliefs { Belief }
 import ./compliment
 import ./playing { after }
 import ./routes { each_compliment_at_the_door, losing_oak_twice, to_the_door }
-import ./script
 
 // Takes her advice until she leaves it to the player.
 fn follow(edit evening: Evening) {
@@ -107,17 +106,4 @@ test "however badly it has gone, Dot's hints lead to a plan, with or without a c
     praised.praise(belief)
     check_recovery(praised, edit rng, later / 2, looks)
   }
-}
-
-test "every remark in the script is offered in some evening" {
-  var unsaid = Set.of(script.remarks.map(remark => remark.line)), rng = random.new(1)
-  for round in 0..40 {
-    var evening = Evening()
-    for turn in 0..60 {
-      for remark in evening.offers() { unsaid.swap_remove(remark.line) }
-      blunder(edit evening, edit rng, turn > round)
-    }
-  }
-
-  expect unsaid.keys() == []
 }

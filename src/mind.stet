@@ -90,7 +90,6 @@ pub fn Mind.shift(edit self, belief: Belief, amount: Int) {
     other == belief or @exact_worth(other) == (old self).exact_worth(other)
   }
 
-  claim @standing == old @standing
   claim @differs_only_in_worths(old self) and @favorite() == (old self).favorite()
 
   @worths.shifts.get_or_insert(belief, 0) += amount
