@@ -19,12 +19,13 @@ table Prospect {
 
 pub fn next(evening: Evening) -> Hint {
   offers = evening.offers()
-  best = offers.min_by(remark => Int(prospect(evening, remark))) else return look_or_decide(evening)
-  has_plan = not evening.mind.holds(:fit) and offers.any(remark => remark.move is :agree)
+  best =
+    offers.min_by(remark => Int(prospect(evening, remark))) else return look_or_judge_plan(evening)
+  has_plan = evening.faces_door() and offers.any(remark => remark.move is :agree)
   match prospect(evening, best) {
     :breakthrough | :groundwork => :say(best)
-    :unwise => look_or_decide(evening)
-    :costly if has_plan => look_or_decide(evening)
+    :unwise => look_or_judge_plan(evening)
+    :costly if has_plan => look_or_judge_plan(evening)
     :argument | :costly => if telling_sight(evening) is some(thing) {
       :look(thing)
     } else {
@@ -33,7 +34,8 @@ pub fn next(evening: Evening) -> Hint {
   }
 }
 
-fn look_or_decide(evening: Evening) -> Hint {
+// With no remark to suggest, she points to a sight, or says whether his plan can still be changed.
+fn look_or_judge_plan(evening: Evening) -> Hint {
   if telling_sight(evening) is some(thing) { return :look(thing) }
   if evening.offers().any(remark => wins_back(evening, remark)) { :decide } else { :accept }
 }
