@@ -1,18 +1,23 @@
-import ./basement { Thing }
 import ./playing { after, is_offered, play }
-import ./routes { asking_a_dearer_dot, like_a_cat, like_a_cat_with_dot_to_ask }
+import ./routes {
+  asking_a_dearer_dot, doubting_tape, like_a_cat, like_a_cat_with_dot_to_ask, on_to_the_saw,
+  to_the_door, to_the_winch,
+}
 
 test "as the evening opens, he takes a compliment for any of his 17 beliefs, and no other" {
-  taken = Belief.all.filter(belief => would_take(Evening(), belief))
+  taken = Belief.all.filter(belief => Evening().takes_compliment(belief))
   expect taken.size == 17 and taken.all(belief => Evening().mind.holds(belief))
-  expect not would_take(after(["praise house"]), :whole)
+  expect not after(["praise house"]).takes_compliment(:whole)
 }
 
 test "he lets a compliment for the cat go by, since nothing could then bring him to the door" {
   var evening = after(like_a_cat)
-  expect not would_take(evening, :cat)
+  expect not evening.takes_compliment(:cat)
 
-  evening.praise(:cat)
+  // `praise` can't be called for it, so this does what that would.
+  evening.mind.shift(:cat, compliment_worth)
+  evening.mind.note_compliment(:cat)
+  evening.compliment = Compliment { belief: :cat, after: evening.said.size }
   for thing in Thing.all { evening.look(thing) }
   while evening.offers().first_where(offer => offer.move is not :agree) is some(remark) {
     _ = evening.say(remark)
@@ -23,7 +28,35 @@ test "he lets a compliment for the cat go by, since nothing could then bring him
 
 test "he takes a compliment for the cat once Dot can be asked, or he has faced the door" {
   var evening = after(like_a_cat_with_dot_to_ask)
-  expect is_offered(evening, "top of the stairs") and would_take(evening, :cat)
+  expect is_offered(evening, "top of the stairs") and evening.takes_compliment(:cat)
   play(edit evening, asking_a_dearer_dot)
-  expect evening.faces_door() and would_take(evening, :cat)
+  expect evening.faces_door() and evening.takes_compliment(:cat)
+}
+
+test "a compliment adds 10 to one belief, and leaves the menu as it was" {
+  before = after(doubting_tape)
+  praised = after(doubting_tape + ["praise dance"])
+  expect praised.mind.worth(:dance) == 109 and praised.offers() == before.offers()
+  expect Belief.all.filter(belief => praised.mind.worth(belief) != before.mind.worth(belief))
+    == [:dance]
+}
+
+test "he weighs a praised belief at its new worth" {
+  asking: List<Str> = ["wall", "beam", "what gives", "peaches"]
+  expect not after(to_the_door + asking).mind.holds(:house)
+
+  mind = after(["praise house"] + to_the_door + asking).mind
+  expect mind.holds(:house) and not mind.holds(:wall)
+}
+
+test "a compliment outlasts a drop and a new reason" {
+  evening = after(["praise house"] + to_the_door + on_to_the_saw)
+  expect evening.mind.holds(:house) and evening.mind.worth(:house) == 101
+}
+
+test "there's one compliment, for a belief that he holds, until the evening ends" {
+  expect after(doubting_tape).takes_compliment(:fibs)
+  expect not after(doubting_tape).takes_compliment(each(:tape, :stuck))
+  expect not after(["praise house"]).takes_compliment(each(:house, :dance))
+  expect not after(to_the_winch).takes_compliment(:house)
 }

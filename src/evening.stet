@@ -6,7 +6,10 @@ import ./lyle
 import ./mind { Mind, Revision, forgets_nothing, gains_only_new_reasons }
 import ./remark { Move, Need, Remark }
 import ./script
+import ./script/dot
 import ./support { Reason, is_backed }
+
+part compliment
 
 pub type Evening {
   pub readonly mind: Mind,
@@ -18,7 +21,7 @@ pub type Evening {
   sacrificed: Set<Belief> = Set(),
 }
   claim if @ending is some(ending) { endings.fits(ending, @mind, @eased) }
-  claim @mind.favorite() == @compliment?.belief
+  claim @mind.complimented() == @compliment?.belief
   claim every method { forgets_nothing(old @mind, @mind) }
   claim every method { gains_only_new_reasons(old @mind, @mind) }
   claim every method {
@@ -27,11 +30,6 @@ pub type Evening {
   }
   claim every method { old @ending is none or identical(@mind, old @mind) }
   claim every method { old @compliment is none or @compliment == old @compliment }
-
-// The one compliment that he has taken. `after` is how many remarks had been made by then.
-pub data Compliment { belief: Belief, after: Int }
-
-pub const compliment_worth = 10
 
 // One belief given up, and what he took up in its place.
 pub data Sacrifice { revision: Revision, is_repeat: Bool, theory: Belief? }
@@ -85,35 +83,6 @@ pub fn Evening.look(edit self, thing: Thing) {
   claim @allows_all_of(old self)
 
   @seen.add(thing)
-}
-
-pub fn Evening.can_praise(self, belief: Belief) -> Bool {
-  @ending is none and @compliment is none and @mind.holds(belief)
-}
-
-// This is `before`, with its one compliment spent on a belief that he holds. That belief is dearer
-// by 10 and is his favorite, and nothing else is different.
-pub spec fn Evening.is_praised_from(self, before: Evening, belief: Belief) -> Bool {
-  before.compliment is none
-    and is_backed(before.mind.standing, belief)
-    and @compliment is some(paid)
-    and paid.belief == belief
-    and identical(self, Evening { ..before, mind: @mind, compliment: @compliment })
-    and @mind.differs_only_in_worths(before.mind)
-    and @mind.favorite() == belief
-    and every other: Belief {
-      @mind.exact_worth(other)
-        == before.mind.exact_worth(other) + if other == belief { 10 } else { 0 }
-    }
-}
-
-pub fn Evening.praise(edit self, belief: Belief) {
-  proved require @can_praise(belief)
-  claim @is_praised_from(old self, belief)
-
-  @mind.shift(belief, compliment_worth)
-  @mind.favor(belief)
-  @compliment = Compliment { belief, after: @said.size }
 }
 
 // Returns what he gave up, in order.

@@ -2,8 +2,7 @@ import ./beliefs { Belief }
 import ./playing { after, is_offered, play }
 import ./routes {
   asking_a_dearer_dot, asking_dot, doubting_eyes, doubting_sums, doubting_tape, like_a_cat,
-  losing_oak_twice, losing_tape_twice, on_to_the_saw, redeeming_oak, redeeming_tape, to_the_door,
-  to_the_winch,
+  losing_oak_twice, losing_tape_twice, redeeming_oak, redeeming_tape, to_the_door,
 }
 
 test "the first thing to go is his trust in tape measures" {
@@ -105,32 +104,4 @@ test "Dot can be asked only after a second try has failed" {
 test "he gives up even Dot before the fit, unless she's been made dearer" {
   expect not after(losing_oak_twice + asking_dot).mind.holds(:dot)
   expect after(losing_oak_twice + asking_a_dearer_dot).mind.holds_all([:dot, :stuck])
-}
-
-test "a compliment adds 10 to one belief, and leaves the menu as it was" {
-  before = after(doubting_tape)
-  praised = after(doubting_tape + ["praise dance"])
-  expect praised.mind.worth(:dance) == 109 and praised.offers() == before.offers()
-  expect Belief.all.filter(belief => praised.mind.worth(belief) != before.mind.worth(belief))
-    == [:dance]
-}
-
-test "he weighs a praised belief at its new worth" {
-  asking: List<Str> = ["wall", "beam", "what gives", "peaches"]
-  expect not after(to_the_door + asking).mind.holds(:house)
-
-  mind = after(["praise house"] + to_the_door + asking).mind
-  expect mind.holds(:house) and not mind.holds(:wall)
-}
-
-test "a compliment outlasts a drop and a new reason" {
-  evening = after(["praise house"] + to_the_door + on_to_the_saw)
-  expect evening.mind.holds(:house) and evening.mind.worth(:house) == 101
-}
-
-test "there's one compliment, for a belief that he holds, until the evening ends" {
-  expect after(doubting_tape).can_praise(:fibs)
-  expect not after(doubting_tape).can_praise(each(:tape, :stuck))
-  expect not after(["praise house"]).can_praise(each(:house, :dance))
-  expect not after(to_the_winch).can_praise(:house)
 }

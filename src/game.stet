@@ -3,7 +3,6 @@ import ./basement { Thing }
 import ./beliefs { Belief }
 import ./clues
 import ./command
-import ./compliment
 import ./endings { Ending }
 import ./evening { Evening }
 import ./hints
@@ -122,7 +121,7 @@ pub fn Game.respond(edit self, line: Str) -> Page {
 
   // A compliment is taken just when he would take it, and one that isn't changes nothing.
   claim if command.parse(line) is some(:praise(name)) {
-    if Belief.from_name(name) is some(belief) and compliment.would_take(old @evening, belief) {
+    if Belief.from_name(name) is some(belief) and (old @evening).takes_compliment(belief) {
       @evening.is_praised_from(old @evening, belief)
         and identical(self, Game { ..old self, evening: @evening })
     } else {
@@ -286,7 +285,7 @@ fn Game.ask_why(self, edit page: Page, name: Str) {
 fn Game.praise(edit self, edit page: Page, name: Str) {
   if @evening.compliment is not none {
     page.prose("You've paid your compliment. Another would make him suspicious.")
-  } else if Belief.from_name(name) is some(belief) and compliment.would_take(@evening, belief) {
+  } else if Belief.from_name(name) is some(belief) and @evening.takes_compliment(belief) {
     @evening.praise(belief)
     narration.tell_compliment(edit page, belief, @evening)
   } else {

@@ -1,6 +1,5 @@
 import random
 import ./beliefs { Belief }
-import ./compliment
 import ./playing { after }
 import ./routes { each_compliment_at_the_door, losing_oak_twice, to_the_door }
 
@@ -101,7 +100,7 @@ test "however badly it has gone, Dot's hints lead to a plan, with or without a c
   for _ in 0..turns / 2 { blunder(edit halfway, edit rng, looks) }
   check_recovery(halfway, edit rng, turns - turns / 2, looks)
   for belief in Belief.all {
-    if not compliment.would_take(halfway, belief) { continue }
+    if not halfway.takes_compliment(belief) { continue }
     var praised = copy halfway
     praised.praise(belief)
     check_recovery(praised, edit rng, later / 2, looks)

@@ -14,9 +14,9 @@ pub data Revision {
   spared: List<Belief>,
 }
 
-// `shifts` is how far conversation has moved each belief from its first worth. The `favorite`
-// counts as the dearer of two that are worth the same.
-type Worths { shifts: Map<Belief, Int> = Map(), favorite: Belief? = none }
+// `shifts` is how far conversation has moved each belief from its first worth. The `complimented`
+// belief counts as the dearer of two that are worth the same.
+type Worths { shifts: Map<Belief, Int> = Map(), complimented: Belief? = none }
 
 pub type Mind {
   pub readonly standing: List<Reason> = [],
@@ -69,7 +69,7 @@ pub fn Mind.rank(self, belief: Belief) -> (Int, Bool) { @worths.rank(belief) }
 
 pub spec fn Mind.exact_worth(self, belief: Belief) -> Int { @worths.exact(belief) }
 
-pub spec fn Mind.favorite(self) -> Belief? { @worths.favorite }
+pub spec fn Mind.complimented(self) -> Belief? { @worths.complimented }
 
 fn Worths.of(self, belief: Belief) -> Int {
   claim result == @exact(belief)
@@ -77,7 +77,7 @@ fn Worths.of(self, belief: Belief) -> Int {
   belief.worth + (@shifts.get(belief) else 0)
 }
 
-fn Worths.rank(self, belief: Belief) -> (Int, Bool) { (@of(belief), @favorite == belief) }
+fn Worths.rank(self, belief: Belief) -> (Int, Bool) { (@of(belief), @complimented == belief) }
 
 pub spec fn Mind.differs_only_in_worths(self, other: Mind) -> Bool {
   identical(self, Mind { ..other, worths: @worths })
@@ -90,17 +90,17 @@ pub fn Mind.shift(edit self, belief: Belief, amount: Int) {
     other == belief or @exact_worth(other) == (old self).exact_worth(other)
   }
 
-  claim @differs_only_in_worths(old self) and @favorite() == (old self).favorite()
+  claim @differs_only_in_worths(old self) and @complimented() == (old self).complimented()
 
   @worths.shifts.get_or_insert(belief, 0) += amount
 }
 
 // From now on, this belief counts as the dearer of two that are worth the same.
-pub fn Mind.favor(edit self, belief: Belief) {
-  claim @differs_only_in_worths(old self) and @favorite() == belief
+pub fn Mind.note_compliment(edit self, belief: Belief) {
+  claim @differs_only_in_worths(old self) and @complimented() == belief
   claim every other: Belief { @exact_worth(other) == (old self).exact_worth(other) }
 
-  @worths.favorite = belief
+  @worths.complimented = belief
 }
 
 // He takes a reason only if it's new to him and he believes its premises. It may revive a
@@ -154,11 +154,11 @@ pub spec fn Mind.stands_by(self, revision: Revision) -> Bool {
   is_cheapest(revision, @worths) and weighs_a_clash(revision, @clashes)
 }
 
-// It has the lowest figure, and is the favorite only if no other has that figure too.
+// It has the lowest figure, and has had the compliment only if no other has that figure too.
 spec fn is_cheapest(revision: Revision, worths: Worths) -> Bool {
   dropped = revision.dropped
   revision.weighed.has(dropped) and every belief in revision.weighed {
-    if worths.favorite == dropped and belief != dropped {
+    if worths.complimented == dropped and belief != dropped {
       worths.exact(dropped) < worths.exact(belief)
     } else {
       worths.exact(dropped) <= worths.exact(belief)

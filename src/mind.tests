@@ -36,11 +36,11 @@ test "strengthening and easing change what he drops" {
   expect dropped(eased.lay_out([:fit, :wider])) == [:fit]
 }
 
-test "of two that are worth the same, he keeps his favorite" {
-  (favorite, other) = each((Belief.tape, Belief.eyes), (Belief.eyes, Belief.tape))
+test "of two that are worth the same, he keeps the one that had the compliment" {
+  (complimented, other) = each((Belief.tape, Belief.eyes), (Belief.eyes, Belief.tape))
   var mind = measured()
   mind.shift(:tape, 11)
-  mind.favor(favorite)
+  mind.note_compliment(complimented)
   expect dropped(mind.lay_out([:tape, :eyes])) == [other]
 }
 
@@ -106,7 +106,7 @@ test "a mind agrees with the model" (steps: List<Step>) {
       // One belief is praised, by just enough to equal another.
       :match_with(topic, other) => if model.praised is none {
         mind.shift(all[topic], model.worths[other] - model.worths[topic])
-        mind.favor(all[topic])
+        mind.note_compliment(all[topic])
         model.worths[topic] = model.worths[other]
         model.praised = all[topic]
       }

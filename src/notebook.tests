@@ -49,7 +49,7 @@ const praised_sample = heading
 test "a compliment is written and read in its fixed form, and an older notebook has it unspent" {
   game = decode(praised_sample)
   expect game.evening == after(["Halvorsen", "praise sums"]) and encode(game) == praised_sample
-  expect decode(sample).marks.all((_, marked) => marked.can_praise(:house))
+  expect decode(sample).marks.all((_, marked) => marked.takes_compliment(:house))
 }
 
 test "a notebook can't hold two compliments, or one of its own size" {

@@ -1,7 +1,6 @@
 // Helpers for tests that play an evening.
 import ./basement { Thing }
 import ./beliefs { Belief }
-import ./compliment
 import ./evening { Evening }
 
 // Says, for each phrase in turn, the one remark on offer that contains it. The name of a thing
@@ -15,9 +14,7 @@ pub fn play(edit evening: Evening, phrases: [Str]) {
 
     if phrase.strip_prefix("praise ") is some(name) {
       belief = Belief.from_name(name) else panic("no such belief: {name}")
-      if not compliment.would_take(evening, belief) {
-        panic("he won't take a compliment for {name}")
-      }
+      if not evening.takes_compliment(belief) { panic("he won't take a compliment for {name}") }
 
       evening.praise(belief)
       continue

@@ -2,7 +2,6 @@
 // The only way back to an evening is to play it again, so no record can make him break his rules.
 import json { Json }
 import ./basement { Thing }
-import ./compliment
 import ./endings { Ending }
 import ./evening { Compliment, Evening }
 
@@ -44,7 +43,7 @@ pub fn Record.replay(self) -> Evening? {
 // A compliment that he wouldn't take goes unpaid, and then the evening doesn't match its record.
 fn Record.praise_if_due(self, edit evening: Evening) {
   paid = @compliment else return
-  if paid.after == evening.said.size and compliment.would_take(evening, paid.belief) {
+  if paid.after == evening.said.size and evening.takes_compliment(paid.belief) {
     evening.praise(paid.belief)
   }
 }

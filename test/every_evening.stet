@@ -9,7 +9,6 @@
 import parallel
 import /src/basement { Thing }
 import /src/beliefs { Belief }
-import /src/compliment
 import /src/evening { Evening }
 import /src/hints
 import /src/remark { Remark }
@@ -39,7 +38,7 @@ fn Visit.follow(edit self, step: Step) {
       sacrifices = @evening.say(script.remarks[at])
       @dropped += sacrifices.map(sacrifice => sacrifice.revision.dropped)
     }
-    :praise(belief) => if @evening.can_praise(belief) {
+    :praise(belief) => if @evening.takes_compliment(belief) {
       @evening.praise(belief)
     } else {
       panic("he can't be praised for {belief.name}")
@@ -86,7 +85,7 @@ fn Visit.explore(self, praisable: [Belief]) -> List<(Text, Route)> {
   }
 
   praised = praisable
-    .filter(belief => compliment.would_take(@evening, belief))
+    .filter(belief => @evening.takes_compliment(belief))
     .map(belief => @after(:praise(belief)))
 
   var onward = List<(Text, Route)>()
