@@ -1,5 +1,14 @@
 // Dot's nudge toward each ending. She never gives away its title.
 import ./endings { Ending }
+import ./page { Page }
+
+pub fn tell(edit page: Page, asked_for: Int?) {
+  if asked_for is some(number) and 1 <= number <= Ending.all.size {
+    page.prose("Dot's voice comes down the stairs. \"{clue(Ending.all[number - 1])}\"")
+  } else {
+    page.prose("Dot has clues for endings 1 to {Ending.all.size}.")
+  }
+}
 
 pub table clue(ending: Ending) -> Str {
   :somehow    => "You could always say goodnight before you've changed his mind about a thing. I do it most evenings."

@@ -1,59 +1,20 @@
-// Answers each line that the player types with a page of text. It uses no ports.
+// Does what each typed line asks, and has other modules word the answer. It uses no ports.
 import ./basement { Thing }
 import ./beliefs { Belief }
 import ./clues
 import ./command
 import ./endings { Ending }
 import ./evening { Evening }
+import ./greeting
+import ./help
 import ./hints
+import ./menu
 import ./mind { forgets_nothing, gains_only_new_reasons }
 import ./narration
 import ./page { Page }
+import ./progress
 import ./record
 import ./survey
-
-const title = "IT WILL FIT SOMEHOW"
-
-const introduction = """
-  Dot from next door catches you at the mailbox. "He's put the last coat on," she says. "He wants to launch on Saturday. Would you go down and have a word? I'd do it, but I have to live here."
-  So here you are in Lyle's basement, with Lyle, and a twenty-foot boat called the Eventually. She took him eleven years and she is beautiful. Behind her is a door, of the sort that you would use for a person.
-  Lyle spent thirty-one years with County Weights and Measures, and he cannot abide a contradiction. Show him one and he will give up a belief on the spot. It will be whichever one he can best spare.
-  "Come to see her off?" he says.
-  """
-
-const commands: List<(Text, Text)> = [
-  ("1, 2, 3...", "say one of the numbered things"),
-  ("say", "list them again, as an empty line also does"),
-  ("beliefs", "list what he believes, and how dearly"),
-  ("why NAME", "ask about one belief, as in: why tape"),
-  ("look THING", "look at something, as in: look door"),
-  (
-    "praise NAME",
-    "make a belief that he holds dearer by 10, once an evening, as in: praise house. Of two equal figures, the praised one counts as the dearer. He lets it go by if it would leave no way to get him to face the door",
-  ),
-  ("hint", "get advice from upstairs"),
-  ("goodnight", "go home, and let him act on what he now believes"),
-  ("mark NAME", "remember the evening as it stands, as in: mark quiz"),
-  ("back NAME", "return to that mark. The mark door is set for you when he faces the door"),
-  ("back", "list your marks"),
-  ("restart", "begin a fresh evening"),
-  ("endings", "list the endings that you have found"),
-  ("clue NUMBER", "get a nudge toward that ending, as in: clue 3"),
-  ("quit", "stop playing, with no ending"),
-]
-
-const labels: List<(Text, Text)> = [
-  ("follow", "shows him a consequence of what he believes"),
-  (
-    "confront",
-    "lays out a contradiction. He drops the cheapest belief that it rests on, and any conclusion that has no other support",
-  ),
-  ("strengthen", "makes a belief dearer to him"),
-  ("ease", "makes one easier to give up. You'll have to look around first"),
-  ("restore", "gives him a new reason for one that he has dropped"),
-]
-
-const evening_is_over = "The evening is over. (Type: restart, back NAME, endings, quit)"
 
 // The one mark that the game sets, and that the player can't.
 const door_mark = "door"
@@ -90,22 +51,6 @@ pub fn Game.resume(
 }
 
 pub fn Game.is_evening_over(self) -> Bool { @evening.ending is not none }
-
-pub fn Game.opening(self) -> Page {
-  var page = Page()
-  page.prose(title)
-  page.prose(introduction)
-  @add_menu(edit page)
-  page
-}
-
-pub fn Game.welcome_back(self) -> Page {
-  var page = Page()
-  page.prose(title)
-  page.prose("Lyle is right where you left him.")
-  if @is_evening_over() { page.prose(evening_is_over) } else { @add_menu(edit page) }
-  page
-}
 
 pub fn Game.respond(edit self, line: Str) -> Page {
   // For as long as it's the same evening, he keeps to his rules.
@@ -174,41 +119,24 @@ pub fn Game.respond(edit self, line: Str) -> Page {
 
   var page = Page()
   match command.parse(line) {
-    some(typed) if typed.needs_open_evening() and @is_evening_over() => page.prose(evening_is_over)
+    some(typed) if typed.needs_open_evening() and @is_evening_over() =>
+      page.prose(menu.evening_is_over)
     some(:say(number)) => @say(edit page, number)
-    some(:menu) => @add_menu(edit page)
+    some(:menu) => menu.add(edit page, @evening)
     some(:beliefs) => survey.list_beliefs(edit page, @evening.mind)
-    some(:why(name)) => @ask_why(edit page, name)
+    some(:why(name)) => survey.answer_why(edit page, @evening.mind, name)
     some(:look(name)) => @look(edit page, name)
     some(:praise(name)) => @praise(edit page, name)
-    some(:goodnight) => {
-      page.prose("You say that it's getting late. \"Mind the third step,\" says Lyle.")
-      @evening.end()
-      note_ending(edit @found, @evening)
-      @add_what_follows(edit page)
-    }
-    some(:hint) => {
-      advice = hints.next(@evening).words(@evening.offers())
-      page.prose("Dot's voice comes down the stairs. {advice}")
-    }
-    some(:mark(name)) => if is_mark_name(name) and name != door_mark {
-      @set_mark(edit page, name)
-    } else {
-      page.prose("A mark needs one name of 1 to 20 letters or digits, other than door.")
-    }
+    some(:goodnight) => @say_goodnight(edit page)
+    some(:hint) => hints.tell(edit page, @evening)
+    some(:mark(name)) => @mark(edit page, name)
     some(:back(name)) => @go_back(edit page, name)
-    some(:restart) => {
-      @evening = Evening()
-      page = @opening()
-    }
-    some(:endings) => @list_endings(edit page)
-    some(:clue(number)) => add_clue(edit page, number)
-    some(:help) => add_help(edit page)
-    some(:quit) => {
-      page.prose("You remember something in the oven.")
-      @has_quit = true
-    }
-    none => page.prose("Lyle waits politely for that to turn into something. (Try: help)")
+    some(:restart) => @restart(edit page)
+    some(:endings) => progress.list_endings(edit page, @found)
+    some(:clue(number)) => clues.tell(edit page, number)
+    some(:help) => help.add(edit page)
+    some(:quit) => @quit(edit page)
+    none => page.prose(narration.not_a_command)
   }
 
   page
@@ -228,68 +156,50 @@ fn Game.say(edit self, edit page: Page, number: Int) {
       @set_mark(edit page, door_mark)
     }
   } else {
-    page.prose("That isn't one of the things on the tip of your tongue.")
+    page.prose(narration.not_on_offer)
   }
 
-  @add_what_follows(edit page)
+  narration.tell_what_follows(edit page, @evening)
+}
+
+fn Game.say_goodnight(edit self, edit page: Page) {
+  @evening.end()
+  note_ending(edit @found, @evening)
+  page.prose(narration.goodnight)
+  narration.tell_what_follows(edit page, @evening)
 }
 
 fn note_ending(edit found: Set<Ending>, evening: Evening) {
   if evening.ending is some(ending) { found.add(ending) }
 }
 
-// After a remark or a goodnight comes either the menu or an ending.
-fn Game.add_what_follows(self, edit page: Page) {
-  ending = @evening.ending else return @add_menu(edit page)
-  narration.tell_ending(edit page, ending)
-  page.prose(evening_is_over)
-}
-
-fn Game.add_menu(self, edit page: Page) {
-  offers = @evening.offers()
-  page.prose(
-    if offers.is_empty() { "You can't think of anything to say." } else { "You could say:" }
-  )
-  for at, remark in offers {
-    number = "{at + 1}.".pad_start(4)
-    page.item("{number} {remark.move.label().pad_end(17)}", remark.line)
-  }
-
-  page.prose("(Type a number, or: beliefs, why NAME, look, hint, goodnight, help)")
-}
-
 fn Game.look(edit self, edit page: Page, name: Str) {
-  thing = Thing.from_name(name) else {
-    things = Thing.all.map(each => each.name).join(", ")
-    page.prose("The basement is mostly boat. You could look at: {things}.")
-    return
-  }
-
+  thing = Thing.from_name(name) else return narration.list_things(edit page)
   offered = @evening.offers().size
   @evening.look(thing)
   page.prose(thing.sight)
   if @evening.offers().size > offered {
-    page.prose("That gives you something to say.")
-    @add_menu(edit page)
-  }
-}
-
-fn Game.ask_why(self, edit page: Page, name: Str) {
-  if Belief.from_name(name) is some(belief) and @evening.mind.has_ever_held(belief) {
-    survey.explain(edit page, @evening.mind, belief)
-  } else {
-    page.prose("\"Why what?\" (Use a name from the list of beliefs, as in: why tape)")
+    page.prose(narration.more_to_say)
+    menu.add(edit page, @evening)
   }
 }
 
 fn Game.praise(edit self, edit page: Page, name: Str) {
-  if @evening.compliment is not none {
-    page.prose("You've paid your compliment. Another would make him suspicious.")
-  } else if Belief.from_name(name) is some(belief) and @evening.takes_compliment(belief) {
+  if Belief.from_name(name) is some(belief) and @evening.takes_compliment(belief) {
     @evening.praise(belief)
     narration.tell_compliment(edit page, belief, @evening)
   } else {
-    page.prose("Lyle lets that one go by. You still have your compliment.")
+    narration.refuse_compliment(edit page, @evening)
+  }
+}
+
+fn Game.mark(edit self, edit page: Page, name: Str) {
+  proved require @evening.ending is none
+
+  if is_mark_name(name) and name != door_mark {
+    @set_mark(edit page, name)
+  } else {
+    progress.refuse_mark_name(edit page)
   }
 }
 
@@ -301,43 +211,21 @@ fn Game.set_mark(edit self, edit page: Page, name: Str) {
   proved require @evening.ending is none
 
   @marks[name] = @evening
-  page.prose("Marked: {name}. (To return, type: back {name})")
+  progress.tell_marked(edit page, name)
 }
 
 fn Game.go_back(edit self, edit page: Page, name: Str) {
-  if @marks.get(name) is some(marked) {
-    @evening = marked
-    page.prose("Back at {name}. Lyle hasn't heard the rest.")
-    @add_menu(edit page)
-  } else if @marks.is_empty() {
-    page.prose("You have no marks to go back to.")
-  } else {
-    page.prose("You could go back to: {@marks.keys().sorted().join(", ")}.")
-  }
+  @evening = @marks.get(name) else return progress.list_marks(edit page, @marks.keys())
+  progress.tell_back_at(edit page, name)
+  menu.add(edit page, @evening)
 }
 
-fn Game.list_endings(self, edit page: Page) {
-  page.prose("Endings found: {@found.size} of {Ending.all.size}. (For a nudge, type: clue NUMBER)")
-  for at, ending in Ending.all {
-    page.item("{at + 1}. ".pad_start(5), if @found.has(ending) { ending.title } else { "?" })
-  }
+fn Game.restart(edit self, edit page: Page) {
+  @evening = Evening()
+  page = greeting.opening(@evening)
 }
 
-fn add_clue(edit page: Page, asked_for: Int?) {
-  if asked_for is some(number) and 1 <= number <= Ending.all.size {
-    page.prose("Dot's voice comes down the stairs. \"{clues.clue(Ending.all[number - 1])}\"")
-  } else {
-    page.prose("Dot has clues for endings 1 to {Ending.all.size}.")
-  }
-}
-
-fn add_help(edit page: Page) {
-  page.prose("Help Lyle face the door. You can type:")
-  for (words, meaning) in commands { page.item("  {words.pad_end(12)}", meaning) }
-
-  page.prose(
-    "Full stops, question marks and exclamation marks at the end of a command are ignored."
-  )
-  page.prose("Each thing that you could say is labeled with what it does:")
-  for (label, meaning) in labels { page.item("  {label.pad_end(12)}", meaning) }
+fn Game.quit(edit self, edit page: Page) {
+  @has_quit = true
+  page.prose(narration.quitting)
 }

@@ -64,7 +64,7 @@ test "after an ending, a command that doesn't carry the evening on answers as it
 
 test "restart begins a fresh evening, with the opening" {
   var game = game_after(["1", "look door", "1", "1"])
-  expect game.respond("restart") == Game().opening() and game == Game()
+  expect game.respond("restart") == greeting.opening(Evening()) and game == Game()
 }
 
 test "each ending counts once, and outlasts a restart" {

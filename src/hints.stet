@@ -2,6 +2,7 @@
 import ./basement { Thing }
 import ./evening { Evening }
 import ./lyle
+import ./page { Page }
 import ./remark { Remark }
 
 // `decide` means that there's a plan on the table, and the rest is a matter of taste. `accept`
@@ -75,8 +76,12 @@ fn prospect(evening: Evening, remark: Remark) -> Prospect {
   }
 }
 
+pub fn tell(edit page: Page, evening: Evening) {
+  page.prose("Dot's voice comes down the stairs. {next(evening).words(evening.offers())}")
+}
+
 // `offers` is the menu that the player has in front of them.
-pub fn Hint.words(self, offers: [Remark]) -> Text {
+fn Hint.words(self, offers: [Remark]) -> Text {
   match self {
     :look(thing) =>
       "\"You might use your eyes, dear, since somebody should.\" (Try: look {thing.name})"

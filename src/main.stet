@@ -2,6 +2,7 @@
 import cli
 import io
 import ./game { Game }
+import ./greeting
 import ./notebook_file { NotebookFile }
 import ./page { Page }
 
@@ -23,11 +24,15 @@ fn show(page: Page, game: Game, edit file: NotebookFile?) {
   Console.print("")
 }
 
+fn first_page(game: Game, is_resumed: Bool) -> Page {
+  if is_resumed { greeting.welcome_back(game.evening) } else { greeting.opening(game.evening) }
+}
+
 fn play(path: Path?) {
   var file = path.map(each => NotebookFile(each))
   resumed = if edit file is some(kept) { kept.open() } else { none }
   var game = resumed else Game(), input = io.stdin()
-  show(if resumed is none { game.opening() } else { game.welcome_back() }, game, edit file)
+  show(first_page(game, resumed is not none), game, edit file)
   while not game.has_quit {
     line = input.read_line() else return
     page = game.respond(line.utf8_lossy())

@@ -1,12 +1,20 @@
-// Tells the player what a remark did. Lyle's side is in prose, and the bookkeeping is in the
+// Tells the player what came of a line. Lyle's side is in prose, and the bookkeeping is in the
 // margin.
+import ./basement { Thing }
 import ./beliefs { Belief }
 import ./endings { Ending }
 import ./evening { Evening, Sacrifice, compliment_worth }
 import ./lyle
+import ./menu
 import ./mind { Mind }
 import ./page { Page }
 import ./remark { Move, Remark }
+
+pub const not_a_command = "Lyle waits politely for that to turn into something. (Try: help)"
+pub const not_on_offer = "That isn't one of the things on the tip of your tongue."
+pub const more_to_say = "That gives you something to say."
+pub const goodnight = "You say that it's getting late. \"Mind the third step,\" says Lyle."
+pub const quitting = "You remember something in the oven."
 
 pub fn tell(edit page: Page, remark: Remark, sacrifices: [Sacrifice], after: Evening) {
   page.prose("You say, \"{remark.line}\"")
@@ -30,7 +38,26 @@ pub fn tell_compliment(edit page: Page, belief: Belief, after: Evening) {
   tell_move(edit page, :strengthen(belief, compliment_worth), after.mind)
 }
 
-pub fn tell_ending(edit page: Page, ending: Ending) {
+pub fn refuse_compliment(edit page: Page, evening: Evening) {
+  if evening.compliment is none {
+    page.prose("Lyle lets that one go by. You still have your compliment.")
+  } else {
+    page.prose("You've paid your compliment. Another would make him suspicious.")
+  }
+}
+
+pub fn list_things(edit page: Page) {
+  things = Thing.all.map(thing => thing.name).join(", ")
+  page.prose("The basement is mostly boat. You could look at: {things}.")
+}
+
+// After a remark or a goodnight comes the ending, if there is one, and what can be typed next.
+pub fn tell_what_follows(edit page: Page, evening: Evening) {
+  if evening.ending is some(ending) { tell_ending(edit page, ending) }
+  menu.add(edit page, evening)
+}
+
+fn tell_ending(edit page: Page, ending: Ending) {
   page.prose("* * *")
   page.prose(ending.story())
   page.prose("THE END: {ending.title} (ending {Int(ending) + 1} of {Ending.all.size})")

@@ -29,7 +29,15 @@ fn add_row(edit page: Page, mind: Mind, belief: Belief) {
   page.item("{worth}  {belief.name.pad_end(10)}", "{belief.statement}{basis}")
 }
 
-pub fn explain(edit page: Page, mind: Mind, belief: Belief) {
+pub fn answer_why(edit page: Page, mind: Mind, name: Str) {
+  if Belief.from_name(name) is some(belief) and mind.has_ever_held(belief) {
+    explain(edit page, mind, belief)
+  } else {
+    page.prose("\"Why what?\" (Use a name from the list of beliefs, as in: why tape)")
+  }
+}
+
+fn explain(edit page: Page, mind: Mind, belief: Belief) {
   if not mind.holds(belief) {
     page.prose("He has dropped \"{belief.statement}\" It would take a new reason to bring it back.")
     return

@@ -4,6 +4,7 @@ import ./basement { Thing }
 import ./beliefs { Belief }
 import ./endings { Ending }
 import ./game { Game }
+import ./greeting
 import ./lyle
 import ./model_evening { ModelEvening, Turn }
 import ./page { Page }
@@ -222,7 +223,7 @@ data Reached { lines: Set<Text> = Set(), endings: Set<Ending> = Set() }
 // `plain_turns`, if that's given, it tries a compliment at each turn too.
 fn play_at_random(seed: u32, blind_turns: Int, edit reached: Reached, plain_turns: Int? = none) {
   var session = Session {}, rng = random.new(seed), turn = 0
-  check_menu(session.game.opening(), session.model.menu())
+  check_menu(greeting.opening(session.game.evening), session.model.menu())
   loop {
     turn += 1
     if turn > blind_turns { session.look(Thing.all[rng.below(Thing.all.size)]) }
