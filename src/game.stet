@@ -8,46 +8,32 @@ import ./evening { Evening }
 import ./greeting
 import ./help
 import ./hints
+import ./marks { Marks }
 import ./menu
 import ./mind { forgets_nothing, gains_only_new_reasons }
 import ./narration
 import ./page { Page }
 import ./progress
-import ./record
 import ./survey
-
-// The one mark that the game sets, and that the player can't.
-const door_mark = "door"
 
 pub type Game {
   pub readonly evening: Evening,
-  pub readonly marks: Map<Text, Evening> = Map(),
+  pub readonly marks: Marks = Marks(),
   pub readonly found: Set<Ending> = Set(),
   pub readonly has_quit: Bool = false,
 }
   claim if @evening.ending is some(ending) { @found.has(ending) }
-  claim every _, marked in @marks { marked.ending is none }
 
 pub fn Game.new() -> Game { Game { evening: Evening() } }
 
 // Puts a game back together. Returns none if no play could have left it with these parts.
 pub fn Game.resume(
   take evening: Evening,
-  take marks: Map<Text, Evening>,
+  take marked: Map<Text, Evening>,
   take found: Set<Ending>,
 ) -> Game? {
   if evening.ending is some(ending) and not found.has(ending) { return none }
-  if marks.any((name, marked) => not is_mark_name(name) or marked.ending is not none) {
-    return none
-  }
-
-  if marks.get(door_mark) is some(marked) {
-    if not record.has_just_faced_door(marked) { return none }
-  } else if evening.faces_door() or marks.any((_, marked) => marked.faces_door()) {
-    return none
-  }
-
-  Game { evening, marks, found }
+  Game { marks: try Marks.resume(marked, evening), evening, found }
 }
 
 pub fn Game.is_evening_over(self) -> Bool { @evening.ending is not none }
@@ -86,24 +72,24 @@ pub fn Game.respond(edit self, line: Str) -> Page {
   }
 
   // No ending or mark is ever lost, and an ending is found only by coming to it.
-  claim every name, _ in old @marks { @marks.has(name) }
+  claim every name, _ in old @marks.by_name { @marks.by_name.has(name) }
   claim every ending: Ending {
     @found.has(ending) == ((old @found).has(ending) or @evening.ending == ending)
   }
 
   // A mark is the evening as it stands, and moves only when it's set again.
-  claim if command.parse(line) is some(:mark(name)) and is_mark_name(name) and name != door_mark {
-    @is_evening_over() or identical(@marks.get(name), some(old @evening))
+  claim if command.parse(line) is some(:mark(name)) and marks.is_name(name) and name != marks.door {
+    @is_evening_over() or identical(@marks.by_name.get(name), some(old @evening))
   }
 
   claim if @evening.faces_door() and not (old @evening).faces_door() and not @is_evening_over() {
     command.parse(line) is some(:back(_) | :restart)
-      or identical(@marks.get(door_mark), some(@evening))
+      or identical(@marks.by_name.get(marks.door), some(@evening))
   }
 
-  claim every name, marked in @marks {
-    identical((old @marks).get(name), some(marked))
-      or if name == door_mark {
+  claim every name, marked in @marks.by_name {
+    identical((old @marks.by_name).get(name), some(marked))
+      or if name == marks.door {
         command.parse(line) is some(:say(_))
           and marked.faces_door()
           and not (old @evening).faces_door()
@@ -114,7 +100,7 @@ pub fn Game.respond(edit self, line: Str) -> Page {
 
   // Going back gives exactly the evening that was marked, or else changes nothing.
   claim if command.parse(line) is some(:back(name)) {
-    identical(self, Game { ..old self, evening: (old @marks).get(name) else old @evening })
+    identical(self, Game { ..old self, evening: (old @marks.by_name).get(name) else old @evening })
   }
 
   var page = Page()
@@ -152,8 +138,8 @@ fn Game.say(edit self, edit page: Page, number: Int) {
     sacrifices = @evening.say(remark)
     note_ending(edit @found, @evening)
     narration.tell(edit page, remark, sacrifices, @evening)
-    if @evening.faces_door() and not had_faced_door and not @is_evening_over() {
-      @set_mark(edit page, door_mark)
+    if @marks.set_door_if_due(had_faced_door, @evening) {
+      progress.tell_marked(edit page, marks.door)
     }
   } else {
     page.prose(narration.not_on_offer)
@@ -196,28 +182,21 @@ fn Game.praise(edit self, edit page: Page, name: Str) {
 fn Game.mark(edit self, edit page: Page, name: Str) {
   proved require @evening.ending is none
 
-  if is_mark_name(name) and name != door_mark {
-    @set_mark(edit page, name)
+  if @marks.set_by_player(name, @evening) {
+    progress.tell_marked(edit page, name)
   } else {
     progress.refuse_mark_name(edit page)
   }
 }
 
-fn is_mark_name(name: Str) -> Bool {
-  1 <= name.size <= 20 and name.bytes.all(byte => byte is 'a'..='z' | '0'..='9')
-}
-
-fn Game.set_mark(edit self, edit page: Page, name: Str) {
-  proved require @evening.ending is none
-
-  @marks[name] = @evening
-  progress.tell_marked(edit page, name)
-}
-
 fn Game.go_back(edit self, edit page: Page, name: Str) {
-  @evening = @marks.get(name) else return progress.list_marks(edit page, @marks.keys())
-  progress.tell_back_at(edit page, name)
-  menu.add(edit page, @evening)
+  if @marks.by_name.get(name) is some(marked) {
+    @evening = marked
+    progress.tell_back_at(edit page, name)
+    menu.add(edit page, @evening)
+  } else {
+    progress.list_marks(edit page, @marks.by_name.keys())
+  }
 }
 
 fn Game.restart(edit self, edit page: Page) {

@@ -17,7 +17,7 @@ pub table Refusal | message: LogLine {
 }
 
 pub fn encode(game: Game) -> Text {
-  marks = Map.of_pairs(game.marks.map((name, marked) => (name, Record.of(marked))))
+  marks = Map.of_pairs(game.marks.by_name.map((name, marked) => (name, Record.of(marked))))
   contents = Contents { evening: Record.of(game.evening), marks, found: game.found.keys() }
   "{heading}{json.encode(contents)}\n"
 }

@@ -49,7 +49,7 @@ const praised_sample = heading
 test "a compliment is written and read in its fixed form, and an older notebook has it unspent" {
   game = decode(praised_sample)
   expect game.evening == after(["Halvorsen", "praise sums"]) and encode(game) == praised_sample
-  expect decode(sample).marks.all((_, marked) => marked.takes_compliment(:house))
+  expect decode(sample).marks.by_name.all((_, marked) => marked.takes_compliment(:house))
 }
 
 test "a notebook can't hold two compliments, or one of its own size" {
@@ -88,7 +88,7 @@ test "an evening or a mark that no play could have reached is refused" {
   forged = Record { ..fresh, said: ["The wall, then."] }
   at_door = Record.of(after(to_the_door))
   past_door = Record.of(after(to_the_door + ["what gives"]))
-  expect decode(with_marks(over, [("door", at_door), ("a", past_door)])).marks.size == 2
+  expect decode(with_marks(over, [("door", at_door), ("a", past_door)])).marks.by_name.size == 2
 
   text = each(
     with_marks(forged, []),
@@ -110,5 +110,5 @@ test "a notebook's wrong byte is refused, unless it only renames a mark" (at: u1
   damaged[at % damaged.size] = byte
   game = decode(damaged) catch _ { return }
   expect game.evening == decode(sample).evening and game.found.keys() == [:somehow]
-  expect game.marks.values() == decode(sample).marks.values()
+  expect game.marks.by_name.values() == decode(sample).marks.by_name.values()
 }

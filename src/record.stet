@@ -47,10 +47,3 @@ fn Record.praise_if_due(self, edit evening: Evening) {
     evening.praise(paid.belief)
   }
 }
-
-// Whether the last remark made him face the door, and no compliment has come since.
-pub fn has_just_faced_door(evening: Evening) -> Bool {
-  var earlier = Record.of(evening)
-  _ = earlier.said.pop()
-  evening.faces_door() and earlier.replay() is some(before) and not before.faces_door()
-}

@@ -71,12 +71,3 @@ test "a record that no play could have made is refused" {
 
   expect forged.replay() is none
 }
-
-test "he has just faced the door only until the next remark or compliment" {
-  expect has_just_faced_door(after(["praise house"] + to_the_door))
-  expect not has_just_faced_door(after(to_the_door + ["praise house"]))
-  expect has_just_faced_door(after(to_the_door))
-  expect not has_just_faced_door(after(to_the_door + ["what gives"]))
-  expect not has_just_faced_door(after(to_the_door[..to_the_door.size - 1]))
-  expect not has_just_faced_door(Evening())
-}
