@@ -2,7 +2,7 @@
 import ./basement { Thing }
 import ./beliefs { Belief }
 import ./clues
-import ./command
+import ./command { Command }
 import ./endings { Ending }
 import ./evening { Evening }
 import ./greeting
@@ -15,6 +15,8 @@ import ./narration
 import ./page { Page }
 import ./progress
 import ./survey
+
+part promises
 
 pub type Game {
   pub readonly evening: Evening,
@@ -39,69 +41,18 @@ pub fn Game.resume(
 pub fn Game.is_evening_over(self) -> Bool { @evening.ending is not none }
 
 pub fn Game.respond(edit self, line: Str) -> Page {
-  // For as long as it's the same evening, he keeps to his rules.
-  claim if command.parse(line) is not some(:back(_) | :restart) {
-    forgets_nothing((old @evening).mind, @evening.mind)
-      and gains_only_new_reasons((old @evening).mind, @evening.mind)
-  }
-
-  // Only a number or a compliment changes his mind, so the player can ask and look as much as they
-  // like.
-  claim command.parse(line) is some(:say(_) | :praise(_) | :back(_) | :restart)
-    or identical(@evening.mind, (old @evening).mind)
-
-  // A compliment is taken just when he would take it, and one that isn't changes nothing.
-  claim if command.parse(line) is some(:praise(name)) {
-    if Belief.from_name(name) is some(belief) and (old @evening).takes_compliment(belief) {
-      @evening.is_praised_from(old @evening, belief)
-        and identical(self, Game { ..old self, evening: @evening })
-    } else {
-      identical(self, old self)
-    }
-  }
-
-  // No other line spends the compliment, or gives it back in the same evening.
-  claim command.parse(line) is some(:praise(_) | :back(_) | :restart)
-    or @evening.compliment == (old @evening).compliment
-
-  // Asking, looking and praising never end the game, or cost them something to say.
-  claim if command.parse(line) is not some(:say(_) | :goodnight | :back(_) | :restart | :quit) {
-    @has_quit == old @has_quit
-      and @evening.ending == (old @evening).ending
-      and @evening.allows_all_of(old @evening)
-  }
-
-  // No ending or mark is ever lost, and an ending is found only by coming to it.
-  claim every name, _ in old @marks.by_name { @marks.by_name.has(name) }
-  claim every ending: Ending {
-    @found.has(ending) == ((old @found).has(ending) or @evening.ending == ending)
-  }
-
-  // A mark is the evening as it stands, and moves only when it's set again.
-  claim if command.parse(line) is some(:mark(name)) and marks.is_name(name) and name != marks.door {
-    @is_evening_over() or identical(@marks.by_name.get(name), some(old @evening))
-  }
-
-  claim if @evening.faces_door() and not (old @evening).faces_door() and not @is_evening_over() {
-    command.parse(line) is some(:back(_) | :restart)
-      or identical(@marks.by_name.get(marks.door), some(@evening))
-  }
-
-  claim every name, marked in @marks.by_name {
-    identical((old @marks.by_name).get(name), some(marked))
-      or if name == marks.door {
-        command.parse(line) is some(:say(_))
-          and marked.faces_door()
-          and not (old @evening).faces_door()
-      } else {
-        command.parse(line) is some(:mark(typed)) and typed == name
-      }
-  }
-
-  // Going back gives exactly the evening that was marked, or else changes nothing.
-  claim if command.parse(line) is some(:back(name)) {
-    identical(self, Game { ..old self, evening: (old @marks.by_name).get(name) else old @evening })
-  }
+  // promises.stet says what each of these means.
+  claim @keeps_lyles_rules(old self, command.parse(line))
+  claim @changes_mind_only_by_talk(old self, command.parse(line))
+  claim @charges_nothing_for_asking(old self, command.parse(line))
+  claim @pays_compliment_if_taken(old self, command.parse(line))
+  claim @leaves_compliment_otherwise(old self, command.parse(line))
+  claim @adds_just_this_ending(old self)
+  claim @loses_no_mark(old self)
+  claim @sets_the_named_mark(old self, command.parse(line))
+  claim @sets_the_door_mark(old self, command.parse(line))
+  claim @moves_no_other_mark(old self, command.parse(line))
+  claim @goes_back_exactly(old self, command.parse(line))
 
   var page = Page()
   match command.parse(line) {
