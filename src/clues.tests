@@ -5,6 +5,7 @@ import ./routes {
   doubting_all_sense, like_a_cat, on_to_the_saw, to_the_cot, to_the_door, to_the_door_doubting_sums,
   to_the_door_doubting_tape,
 }
+import ./typing { answer }
 
 test "each ending has a clue of its own, which gives away no title" {
   clues = Ending.all.map(ending => clue(ending).lower_ascii())
@@ -70,4 +71,16 @@ test "following a clue gets its ending" {
   var evening = follow_clue(ending)
   evening.end()
   expect evening.ending == ending
+}
+
+test "a clue goes by its ending's number, found or not" {
+  ending = each(Ending.all)
+  line = "Clue {Int(ending) + 1}"
+  expect answer([line]) == "Dot's voice comes down the stairs. \"{clue(ending)}\""
+  expect answer(["goodnight", line]) == answer([line])
+}
+
+test "anything but one number from 1 to 13 gets no clue" {
+  rest = each("", "0", "14", "-1", "1 2", "ending 1", "one", "1.5", "-9223372036854775808")
+  expect answer(["clue {rest}"]) == "Dot has clues for endings 1 to 13."
 }

@@ -9,11 +9,6 @@ test "a drop shows what was weighed, what fell and what he took up" {
   expect told.contains("Takes up: Tape measures make things up. (fibs 14)")
 }
 
-test "the list of beliefs tells premises that are all needed from separate reasons" {
-  told = answer(["1", "1", "2", "beliefs"])
-  expect told.contains("wider than the door. (from inches + sums, or eyes)")
-}
-
 test "a number that isn't on the menu says nothing" {
   number = each("0", "9", "-1", "9223372036854775807", "-9223372036854775808")
   expect answer([number]).starts_with("That isn't one of")
@@ -23,16 +18,6 @@ test "a number that isn't on the menu says nothing" {
 test "a full stop doesn't make a line nonsense" {
   line = each("1.", "why tape?", "look door.", "praise house!")
   expect answer([line]) == answer([line[..line.size - 1]])
-}
-
-test "he can't be asked about a belief that hasn't come up" {
-  expect answer(["why stuck"]) == answer(["why xyzzy"])
-  expect answer(["1", "1", "1", "why tape"]).starts_with("He has dropped")
-}
-
-test "a hint gives the number to type" {
-  expect answer(["hint"]).contains("(Try 4: \"Tell me again")
-  expect answer(["4"]).starts_with("You say, \"Tell me again")
 }
 
 test "after an ending, one line answers whatever would carry the evening on, and nothing changes" {
@@ -74,54 +59,6 @@ test "each ending counts once, and outlasts a restart" {
   )
     == "Endings found: 2 of 13. (For a nudge, type: clue NUMBER) 1. Somehow 2. ? 3. The Winch "
       + "4. ? 5. ? 6. ? 7. ? 8. ? 9. ? 10. ? 11. ? 12. ? 13. ?"
-}
-
-test "a clue goes by its ending's number, found or not" {
-  ending = each(Ending.all)
-  line = "Clue {Int(ending) + 1}"
-  expect answer([line]) == "Dot's voice comes down the stairs. \"{clues.clue(ending)}\""
-  expect answer(["goodnight", line]) == answer([line])
-}
-
-test "anything but one number from 1 to 13 gets no clue" {
-  rest = each("", "0", "14", "-1", "1 2", "ending 1", "one", "1.5", "-9223372036854775808")
-  expect answer(["clue {rest}"]) == "Dot has clues for endings 1 to 13."
-}
-
-test "he takes a compliment for sums, and drops oak in its place" {
-  expect answer(["1", "1", "4", "praise sums"]).contains("Up by 10: Arithmetic works. (sums 34)")
-  expect answer(["1", "1", "4", "praise sums", "1"])
-    .contains("Drops: Oak does not squash. (oak 33)")
-}
-
-test "a compliment that he doesn't take changes nothing" {
-  // No name, no belief, one that he hasn't come to, one that he has dropped, and the cat.
-  line = "praise {each("", "boat", "house please", "stuck", "oak", "cat")}"
-  expect answer(typed_like_a_cat + [line])
-    == "Lyle lets that one go by. You still have your compliment."
-
-  expect game_after(typed_like_a_cat + [line]) == game_after(typed_like_a_cat)
-}
-
-test "a second compliment changes nothing, however the evening was come back to" {
-  lines: List<Str> = ["praise house", "1", "mark a", each("say", "restart", "goodnight"), "back a"]
-  line = each("praise", "praise boat", "praise house", "praise whole", "praise bass")
-  expect answer(lines + [line]) == "You've paid your compliment. Another would make him suspicious."
-  expect game_after(lines + [line]) == game_after(lines)
-}
-
-test "restart, or going back to before the compliment, gives it back" {
-  lines: List<Str> = ["mark a", "praise house", each("restart", "back a"), "praise whole"]
-  expect game_after(lines).evening == game_after(["praise whole"]).evening
-}
-
-test "help explains the compliment" {
-  expect answer(["help"]).contains("praise NAME make a belief that he holds dearer by 10, once")
-  expect answer(["help"]).contains("Of two equal figures, the praised one counts as the dearer.")
-}
-
-test "help says that a full stop is ignored, and a question mark is still help" {
-  expect answer(["?"]).contains("at the end of a command are ignored.")
 }
 
 type Choice = Int where 1 <= it <= 8

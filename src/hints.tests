@@ -2,6 +2,7 @@ import random
 import ./beliefs { Belief }
 import ./playing { after }
 import ./routes { each_compliment_at_the_door, losing_oak_twice, to_the_door }
+import ./typing { answer }
 
 // Takes her advice until she leaves it to the player.
 fn follow(edit evening: Evening) {
@@ -105,4 +106,9 @@ test "however badly it has gone, Dot's hints lead to a plan, with or without a c
     praised.praise(belief)
     check_recovery(praised, edit rng, later / 2, looks)
   }
+}
+
+test "a hint gives the number to type" {
+  expect answer(["hint"]).contains("(Try 4: \"Tell me again")
+  expect answer(["4"]).starts_with("You say, \"Tell me again")
 }
