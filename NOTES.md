@@ -66,6 +66,9 @@ Lyle's rules, 1 to 7, hold within each evening, whatever a notebook's file conta
   and is the same whether or not it has been found.
 
 ### Commands
+- Some commands have other forms: `talk` for `say`, `say 2` for `2`, `b` for `beliefs`, `w` or `ask`
+  for `why`, `l`, `x` or `examine` for `look`, `leave` or `good night` for `goodnight`, and `q` or
+  `exit` for `quit`.
 - A tab counts as a space, at the end of a line as it does between words.
 - The praised belief comes after its equal in "Weighs", and before its equal in either part of
   `beliefs`.
